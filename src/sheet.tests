@@ -1,0 +1,68 @@
+import ./scheme as schemes
+
+const company = """
+  panel HD 6x4 Hood
+  panel LFD 4x3 Left front door
+  panel WIDE 9223372036854775807x9223372036854775807 The largest grid
+  severity S scratch
+  severity D dent
+  """
+
+fn read(sheet: [u8]) -> List<Mark> { parse(source.words(sheet), schemes.parse(company)) }
+
+fn refusal(sheet: Str) -> Text {
+  _ = read(sheet) catch mistake { return mistake.describe() }
+  "accepted"
+}
+
+test "a code names a panel, cells and a severity" {
+  expect read("HD:F4:S\n\nlfd:b1-d2:d  # by the handle") == [
+    Mark { panel: 0, area: Area { left: 6, top: 4, right: 6, bottom: 4 }, severity: 0, line: 1 },
+    Mark { panel: 1, area: Area { left: 2, top: 1, right: 4, bottom: 2 }, severity: 1, line: 3 },
+  ]
+  expect read("# no damage\n").is_empty()
+}
+
+test "a malformed code is refused at the character that's wrong" {
+  (code, column, message) = each(
+    (":A1:S", 1, "expected a code, as in PANEL:CELLS:SEVERITY, but found ':'"),
+    ("HOOD:A1:S", 1, "there's no panel HOOD in the specification"),
+    ("HD A1 S", 3, "expected ':' after the panel, but the code ends"),
+    ("HD::S", 4, "expected a cell, as in B2, but found ':'"),
+    ("HD:1A:S", 4, "expected a cell, as in B2, but found '1'"),
+    ("HD:A:S", 5, "expected a row number, but found ':'"),
+    ("HD:A1-:S", 7, "expected a cell, as in B2, but found ':'"),
+    ("HD:A1-3:S", 7, "expected a cell, as in B2, but found '3'"),
+    ("HD:A1", 6, "expected ':' and a severity, but the code ends"),
+    ("HD:A1,B2:S", 6, "expected ':' and a severity, but found ','"),
+    ("HD:A1–B2:S", 6, "expected ':' and a severity, but found U+2013"),
+    ("HD:A1-B2-C3:S", 9, "expected ':' and a severity, but found '-'"),
+    ("HD:A1:", 7, "expected a severity, but the code ends"),
+    ("HD:A1:X", 7, "there's no severity X on the scale, which has S, D"),
+    ("HD:A1:S#2", 8, "expected a space after the severity, but found '#'"),
+    ("HD:A1:S\u{a0}HD:A2:S", 8, "expected a space after the severity, but found U+00A0"),
+    ("HD:B2-A3:S", 4, "the range B2-A3 has to run from its top left to its bottom right"),
+    ("HD:B2-C1:S", 4, "the range B2-C1 has to run from its top left to its bottom right"),
+  )
+  expect refusal("HD:A1:S\nHD:A1:S {code} HD:A1:S") == "line 2, column {8 + column}: {message}"
+}
+
+test "a cell off its own panel's grid is refused" {
+  cell = each("E1", "A4", "A0", "AA1", "A99999999999999999999", "ZZZZZZZZZZZZZZZZZZZZ1")
+  message = "{cell} is off the grid of LFD, which runs from A1 to D3"
+  expect refusal("LFD:{cell}:S") == "line 1, column 5: {message}"
+  expect refusal("LFD:{cell}-D3:S") == "line 1, column 5: {message}"
+  expect refusal("LFD:A1-{cell}:S") == "line 1, column 8: {message}"
+}
+
+test "a mark's code reads back as the same mark" (area: Area, is_dent: Bool) {
+  mark = Mark { panel: 2, area, severity: if is_dent { 1 } else { 0 }, line: 1 }
+  expect read(mark.code(schemes.parse(company))) == [mark]
+}
+
+test "a code with a character added is refused, or read as just what it says" {
+  var code = "LFD:B2-C3:D"
+  code.insert(each(1..=11), "{Char(u8(each(33..127)))}")
+  marks = read(code) catch _ { return }
+  expect marks.map(mark => mark.code(schemes.parse(company))) == [code.replace("0", "")]
+}
