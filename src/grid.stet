@@ -14,38 +14,53 @@ pub spec fn Area.has(self, cell: Cell) -> Bool {
   @left <= cell.column <= @right and @top <= cell.row <= @bottom
 }
 
-// Returns the cells that are in both areas, or none if there aren't any.
-pub fn Area.overlap(self, other: Area) -> Area? {
-  claim every cell: Cell {
-    (result is some(both) and both.has(cell)) == (@has(cell) and other.has(cell))
-  }
+// Some neighboring columns, or some neighboring rows.
+pub data Span { first: Coordinate, last: Coordinate } where first <= last
 
-  left = max(@left, other.left)
-  top = max(@top, other.top)
-  right = min(@right, other.right)
-  bottom = min(@bottom, other.bottom)
-  if left <= right and top <= bottom { Area { left, top, right, bottom } } else { none }
+pub fn Span.has(self, at: Int) -> Bool { @first <= at <= @last }
+
+pub fn Area.columns(self) -> Span { Span { first: @left, last: @right } }
+
+pub fn Area.rows(self) -> Span { Span { first: @top, last: @bottom } }
+
+// The span is either all inside the other one or all outside it.
+pub spec fn Span.is_uncut_by(self, other: Span) -> Bool {
+  @last < other.first or other.last < @first or (other.first <= @first and @last <= other.last)
 }
 
-// Returns the cells that aren't in the other area, as at most four areas that don't overlap.
-pub fn Area.without(self, other: Area) -> List<Area> {
-  claim every cell: Cell {
-    result.count(piece => piece.has(cell)) == if @has(cell) and not other.has(cell) { 1 } else { 0 }
+// Cuts the span wherever one of the others starts or ends, and returns the pieces in order.
+pub fn Span.cut(self, others: [Span]) -> List<Span> {
+  claim every at: Int {
+    result.count(piece => piece.has(at)) == if @has(at) { 1 } else { 0 }
   }
 
-  hole = @overlap(other) else return [self]
-  var pieces = List<Area>()
-  if @top < hole.top { pieces.push(Area { ..self, bottom: hole.top - 1 }) }
-  if @left < hole.left {
-    pieces.push(Area { ..hole, left: @left, right: hole.left - 1 })
+  claim every piece in result {
+    every other in others { piece.is_uncut_by(other) }
   }
 
-  if hole.right < @right {
-    pieces.push(Area { ..hole, left: hole.right + 1, right: @right })
+  var pieces = List<Span>(), rest = self
+  loop {
+    piece = rest.first_piece(others)
+    pieces.push(piece)
+    if piece.last == rest.last { return pieces }
+    rest = Span { ..rest, first: piece.last + 1 }
+  }
+}
+
+fn Span.first_piece(self, others: [Span]) -> Span {
+  claim result.first == @first and result.last <= @last
+  claim every other in others { result.is_uncut_by(other) }
+
+  var last = @last
+  for other in others {
+    if @first < other.first {
+      last = min(last, other.first - 1)
+    } else if @first <= other.last {
+      last = min(last, other.last)
+    }
   }
 
-  if hole.bottom < @bottom { pieces.push(Area { ..self, top: hole.bottom + 1 }) }
-  pieces
+  Span { first: @first, last }
 }
 
 // Columns run from A to Z, and then AA, AB and so on.

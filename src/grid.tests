@@ -1,5 +1,4 @@
 const middle = Area { left: 2, top: 2, right: 3, bottom: 3 }
-const whole = Area { left: 1, top: 1, right: 4, bottom: 4 }
 const corner = Area { left: 4, top: 4, right: 4, bottom: 4 }
 
 test "columns are lettered as in a spreadsheet" {
@@ -12,13 +11,18 @@ test "an area is written as one cell or as two corners" {
   expect middle.code() == "B2-C3"
 }
 
-test "areas overlap only if they share a cell" {
-  expect whole.overlap(middle) == middle
-  expect middle.overlap(corner) is none
+fn cut(whole: (Int, Int), others: [(Int, Int)]) -> List<(Int, Int)> {
+  spans = others.map(((first, last)) => Span { first, last })
+  Span { first: whole.0, last: whole.1 }.cut(spans).map(piece => (piece.first, piece.last))
 }
 
-test "taking one area out of another leaves what's around it" {
-  expect whole.without(middle).map(piece => piece.code()) == ["A1-D1", "A2-A3", "D2-D3", "A4-D4"]
-  expect middle.without(corner) == [middle]
-  expect middle.without(whole).is_empty()
+test "a span is cut wherever another starts or ends" {
+  expect cut((2, 9), []) == [(2, 9)]
+  expect cut((2, 9), [(1, 1), (2, 9), (10, 12)]) == [(2, 9)]
+  expect cut((2, 9), [(5, 12), (4, 6)]) == [(2, 3), (4, 4), (5, 6), (7, 9)]
+}
+
+test "a span can reach the largest coordinate" {
+  end = Int.max_value()
+  expect cut((1, end), [(end, end)]) == [(1, end - 1), (end, end)]
 }
