@@ -94,9 +94,13 @@ fn new_damage(mark: Mark, checkout: [Mark]) -> List<Patch> {
   var patches = List<Patch>()
   for rows in mark.area.rows().cut(on_panel.map(earlier => earlier.area.rows())) {
     crossing = on_panel.filter(earlier => earlier.area.rows().has(rows.first))
-    patches.append(new_damage_in_band(mark, rows, crossing))
+    patches.append(join_neighbors(new_damage_in_band(mark, rows, crossing)))
   }
 
+  // Joining across and then down gives ranges that don't depend on how checkout was written up.
+  patches.sort_by(patch => (patch.area.left, patch.area.top))
+  patches = join_neighbors(patches)
+  patches.sort_by(patch => (patch.area.top, patch.area.left))
   patches
 }
 
@@ -122,4 +126,20 @@ fn worst_in_column(marks: [Mark], column: Int) -> Size? {
   }
 
   worst
+}
+
+// Joins each patch to the one before it, if they have the same history and make a rectangle.
+fn join_neighbors(patches: [Patch]) -> List<Patch> {
+  var joined = List<Patch>()
+  for patch in patches {
+    if joined.last() is some(last)
+        and last.was == patch.was
+        and last.area.joined_with(patch.area) is some(area) {
+      joined[joined.size - 1] = Patch { area, was: patch.was }
+    } else {
+      joined.push(patch)
+    }
+  }
+
+  joined
 }

@@ -14,6 +14,24 @@ pub spec fn Area.has(self, cell: Cell) -> Bool {
   @left <= cell.column <= @right and @top <= cell.row <= @bottom
 }
 
+// Returns the area that the two make together, if the other lies along the whole of this one's
+// right or bottom edge.
+pub fn Area.joined_with(self, other: Area) -> Area? {
+  claim if result is some(both) {
+    every cell: Cell {
+      both.has(cell) == (@has(cell) or other.has(cell)) and not (@has(cell) and other.has(cell))
+    }
+  }
+
+  is_beside = @rows() == other.rows() and @right == other.left - 1
+  is_below = @columns() == other.columns() and @bottom == other.top - 1
+  if is_beside or is_below {
+    Area { ..self, right: other.right, bottom: other.bottom }
+  } else {
+    none
+  }
+}
+
 // Some neighboring columns, or some neighboring rows.
 pub data Span { first: Coordinate, last: Coordinate } where first <= last
 
