@@ -78,3 +78,141 @@ test "a reader that goes away ends the tool with 141" with scenarios {
     expect process.wait_for_exit(1m) == 141
   })
 }
+
+// The model below works one cell at a time from the spec's words, and shares no code with the
+// program. Its grids are small, so that generated marks often overlap.
+table ModelPanel | code: Str | title: Str {
+  left           | "LFD"     | "Left front door"
+  right          | "RFD"     | "Right front door"
+}
+
+table ModelSeverity | code: Int {
+  scuff             | 1
+  scratch           | 2
+  dent              | 3
+}
+
+type ModelColumn = Int where 1 <= it <= 4
+type ModelRow = Int where 1 <= it <= 3
+
+data ModelMark {
+  panel: ModelPanel,
+  columns: (ModelColumn, ModelColumn),
+  rows: (ModelRow, ModelRow),
+  severity: ModelSeverity,
+}
+
+fn ordered(pair: (Int, Int)) -> (Int, Int) { (min(pair.0, pair.1), max(pair.0, pair.1)) }
+
+fn model_range(columns: (Int, Int), rows: (Int, Int)) -> Text {
+  first = "{["A", "B", "C", "D"][columns.0 - 1]}{rows.0}"
+  last = "{["A", "B", "C", "D"][columns.1 - 1]}{rows.1}"
+  if first == last { first } else { "{first}-{last}" }
+}
+
+fn ModelMark.code(self) -> Text {
+  "{@panel.code}:{model_range(ordered(@columns), ordered(@rows))}:{@severity.code}"
+}
+
+fn ModelMark.has(self, column: Int, row: Int) -> Bool {
+  (columns, rows) = (ordered(@columns), ordered(@rows))
+  columns.0 <= column <= columns.1 and rows.0 <= row <= rows.1
+}
+
+// Returns the ranges of the mark's cells whose worst severity at checkout was `was`, where 0 is no
+// damage. A range is a whole run of such cells in a row, repeated down as far as it goes.
+fn model_ranges(mark: ModelMark, before: [ModelMark], was: Int) -> List<Text> {
+  var chosen = Set<(Int, Int)>()
+  for row in 1..=3 {
+    for column in 1..=4 {
+      here = before.filter(other => other.panel == mark.panel and other.has(column, row))
+      worst = here.map(other => other.severity.code).max() else 0
+      if mark.has(column, row) and worst == was { chosen.add((column, row)) }
+    }
+  }
+
+  var ranges = List<Text>()
+  for top in 1..=3 {
+    for left in 1..=4 {
+      for right in left..=4 {
+        if not is_run(chosen, left, right, top) or is_run(chosen, left, right, top - 1) { continue }
+        var bottom = top
+        while is_run(chosen, left, right, bottom + 1) { bottom += 1 }
+        ranges.push(model_range((left, right), (top, bottom)))
+      }
+    }
+  }
+
+  ranges
+}
+
+fn is_run(cells: Set<(Int, Int)>, left: Int, right: Int, row: Int) -> Bool {
+  for column in left..=right {
+    if not cells.has((column, row)) { return false }
+  }
+
+  not cells.has((left - 1, row)) and not cells.has((right + 1, row))
+}
+
+fn model_report(before: [ModelMark], after: [ModelMark]) -> Text {
+  var text = "", reported = 0
+  for index, mark in after {
+    var lines = ""
+    for was in 0..mark.severity.code {
+      cells = model_ranges(mark, before, was).join(", ")
+      if cells.is_empty() { continue }
+      lines += if was == 0 {
+        "  new:   {cells}\n"
+      } else {
+        "  worse: {cells} (was {ModelSeverity.all[was - 1].name})\n"
+      }
+    }
+
+    if lines.is_empty() { continue }
+    reported += 1
+    text += "{mark.code()}  {mark.panel.title}, {mark.severity.name} "
+    text += "(return sheet, line {index + 1})\n{lines}\n"
+  }
+
+  noun = if after.size == 1 { "mark" } else { "marks" }
+  text += if reported == 0 {
+    "No new damage.\n"
+  } else {
+    "New or worse: {reported} of {after.size} return {noun}.\n"
+  }
+
+  if before.is_empty() { text += "The checkout sheet has no marks.\n" }
+  if after.is_empty() { text += "The return sheet has no marks.\n" }
+  text
+}
+
+test "the whole report matches the model" (before: List<ModelMark>, after: List<ModelMark>)
+    with scenarios {
+  with_tool(() => {
+    write_file("out", before.map(mark => mark.code()).join(" "))
+    write_file("back", after.map(mark => mark.code()).join("\n"))
+    expect run_command("out back spec") == CommandResult { stdout: model_report(before, after) }
+  })
+}
+
+// Changes one byte of one file, or cuts the file off there.
+test "a damaged file gives a report or a located mistake, and never both" (
+  which: u8,
+  position: u16,
+  new_byte: u8?,
+) with scenarios {
+  (name, original) = [("out", checkout), ("back", returned), ("spec", company)][which % 3]
+  var damaged = copy original
+  index = Int(position) % damaged.size
+  if new_byte is some(byte) { damaged[index] = byte } else { damaged.truncate(index) }
+  with_tool(() => {
+    write_file(name, damaged)
+    outcome = run_command("out back spec")
+    if outcome.exit_code == 0 {
+      expect outcome.stderr == "" and outcome.stdout != ""
+    } else {
+      expect outcome.exit_code == 1 and outcome.stdout == ""
+      expect outcome.stderr.contains(": line ") and outcome.stderr.contains(", column ")
+    }
+  })
+}
