@@ -36,5 +36,5 @@ fn entry(finding: Finding, scheme: Scheme) -> Text {
 
 fn summary(reported: Int, returned: Int) -> Text {
   if reported == 0 { return "No new damage.\n" }
-  "New or worse: {reported} of {returned.with_noun("return mark", "return marks")}.\n"
+  "New or worse: {reported.with_commas()} of {returned.with_noun("return mark", "return marks")}.\n"
 }
