@@ -31,6 +31,14 @@ spec fn is_worst_at(was: Size?, panel: Size, cell: Cell, marks: [Mark]) -> Bool 
   }
 }
 
+spec fn has_true_history(patches: [Patch], panel: Size, checkout: [Mark]) -> Bool {
+  every patch in patches {
+    every cell: Cell {
+      if patch.area.has(cell) { is_worst_at(patch.was, panel, cell, checkout) }
+    }
+  }
+}
+
 spec fn times_listed(patches: [Patch], cell: Cell) -> Int {
   patches.count(patch => patch.area.has(cell))
 }
@@ -54,18 +62,13 @@ pub fn findings(checkout: [Mark], returned: [Mark]) -> List<Finding> {
   // Each cell of new damage is listed once, and no other cell is listed.
   claim every finding in result {
     every cell: Cell {
-      times_listed(finding.patches, cell)
-        == if is_new_damage(finding.mark, cell, checkout) { 1 } else { 0 }
+      times_listed(finding.patches, cell) == Int(is_new_damage(finding.mark, cell, checkout))
     }
   }
 
   // A listed cell comes with the worst severity that it had at checkout.
   claim every finding in result {
-    every patch in finding.patches {
-      every cell: Cell {
-        if patch.area.has(cell) { is_worst_at(patch.was, finding.mark.panel, cell, checkout) }
-      }
-    }
+    has_true_history(finding.patches, finding.mark.panel, checkout)
   }
 
   var all = List<Finding>()
@@ -81,46 +84,83 @@ pub fn findings(checkout: [Mark], returned: [Mark]) -> List<Finding> {
 // have the same history, so they're judged together.
 fn new_damage(mark: Mark, checkout: [Mark]) -> List<Patch> {
   claim every cell: Cell {
-    times_listed(result, cell) == if is_new_damage(mark, cell, checkout) { 1 } else { 0 }
+    times_listed(result, cell) == Int(is_new_damage(mark, cell, checkout))
   }
 
-  claim every patch in result {
-    every cell: Cell {
-      if patch.area.has(cell) { is_worst_at(patch.was, mark.panel, cell, checkout) }
-    }
-  }
+  claim has_true_history(result, mark.panel, checkout)
 
   on_panel = checkout.filter(earlier => earlier.panel == mark.panel)
+  bands = mark.area.rows().cut(on_panel.map(earlier => earlier.area.rows()))
   var patches = List<Patch>()
-  for rows in mark.area.rows().cut(on_panel.map(earlier => earlier.area.rows())) {
-    crossing = on_panel.filter(earlier => earlier.area.rows().has(rows.first))
-    patches.append(join_neighbors(new_damage_in_band(mark, rows, crossing)))
+  for at, rows in bands {
+    invariant every cell: Cell {
+      times_listed(patches, cell)
+        == Int(at > 0 and cell.row <= bands[at - 1].last and is_new_damage(mark, cell, checkout))
+    }
+
+    invariant has_true_history(patches, mark.panel, checkout)
+
+    patches.append(join_neighbors(new_damage_in_band(mark, rows, checkout)))
   }
 
-  // Joining across and then down gives ranges that don't depend on how checkout was written up.
-  patches.sort_by(patch => (patch.area.left, patch.area.top))
-  patches = join_neighbors(patches)
-  patches.sort_by(patch => (patch.area.top, patch.area.left))
-  patches
+  join_downward(patches)
 }
 
-// `crossing` has the checkout marks that reach these rows, each of which spans them all.
-fn new_damage_in_band(mark: Mark, rows: Span, crossing: [Mark]) -> List<Patch> {
+// Cuts the band along the edges of the checkout marks that cross it. All the cells of a piece have
+// the same history, so its first cell stands for them.
+fn new_damage_in_band(mark: Mark, rows: Span, checkout: [Mark]) -> List<Patch> {
+  proved require mark.area.top <= rows.first and rows.last <= mark.area.bottom
+  proved require every earlier in checkout {
+    if earlier.panel == mark.panel { rows.is_uncut_by(earlier.area.rows()) }
+  }
+
+  claim every cell: Cell {
+    times_listed(result, cell) == Int(rows.has(cell.row) and is_new_damage(mark, cell, checkout))
+  }
+
+  claim has_true_history(result, mark.panel, checkout)
+
+  crossing =
+    checkout.filter(earlier => earlier.panel == mark.panel and earlier.area.rows().has(rows.first))
+  pieces = mark.area.columns().cut(crossing.map(earlier => earlier.area.columns()))
   var patches = List<Patch>()
-  for columns in mark.area.columns().cut(crossing.map(earlier => earlier.area.columns())) {
-    was = worst_in_column(crossing, columns.first)
-    if was is some(severity) and severity >= mark.severity { continue }
+  for at, columns in pieces {
+    invariant every cell: Cell {
+      times_listed(patches, cell) == Int(
+        at > 0
+          and cell.column <= pieces[at - 1].last
+          and rows.has(cell.row)
+          and is_new_damage(mark, cell, checkout)
+      )
+    }
+
+    invariant has_true_history(patches, mark.panel, checkout)
+
     area = Area { left: columns.first, top: rows.first, right: columns.last, bottom: rows.last }
-    patches.push(Patch { area, was })
+    was = worst_at(mark.panel, Cell { column: area.left, row: area.top }, crossing)
+    prove every cell: Cell {
+      if area.has(cell) { is_worst_at(was, mark.panel, cell, checkout) }
+    }
+
+    is_covered = was is some(severity) and severity >= mark.severity
+    prove every cell: Cell {
+      if area.has(cell) { is_new_damage(mark, cell, checkout) == not is_covered }
+    }
+
+    if not is_covered { patches.push(Patch { area, was }) }
   }
 
   patches
 }
 
-fn worst_in_column(marks: [Mark], column: Int) -> Size? {
+fn worst_at(panel: Size, cell: Cell, marks: [Mark]) -> Size? {
+  claim is_worst_at(result, panel, cell, marks)
+
   var worst: Size? = none
   for mark in marks {
-    if mark.area.columns().has(column) {
+    if mark.panel == panel
+        and mark.area.columns().has(cell.column)
+        and mark.area.rows().has(cell.row) {
       worst = if worst is some(so_far) { max(so_far, mark.severity) } else { mark.severity }
     }
   }
@@ -128,8 +168,32 @@ fn worst_in_column(marks: [Mark], column: Int) -> Size? {
   worst
 }
 
+// Each cell of the joined patches has a history that it had among the pieces.
+spec fn keeps_history(joined: [Patch], pieces: [Patch]) -> Bool {
+  every whole in joined {
+    every cell: Cell {
+      if whole.area.has(cell) {
+        any piece in pieces { piece.area.has(cell) and piece.was == whole.was }
+      }
+    }
+  }
+}
+
+// Joins patches that are stacked, and returns them in reading order. Since each band was joined
+// across first, the ranges don't depend on how the checkout damage was written up.
+fn join_downward(patches: [Patch]) -> List<Patch> {
+  claim every cell: Cell { times_listed(result, cell) == times_listed(patches, cell) }
+  claim keeps_history(result, patches)
+
+  by_column = patches.sorted_by(patch => (patch.area.left, patch.area.top))
+  join_neighbors(by_column).sorted_by(patch => (patch.area.top, patch.area.left))
+}
+
 // Joins each patch to the one before it, if they have the same history and make a rectangle.
 fn join_neighbors(patches: [Patch]) -> List<Patch> {
+  claim every cell: Cell { times_listed(result, cell) == times_listed(patches, cell) }
+  claim keeps_history(result, patches)
+
   var joined = List<Patch>()
   for patch in patches {
     if joined.last() is some(last)

@@ -48,10 +48,9 @@ pub spec fn Span.is_uncut_by(self, other: Span) -> Bool {
 
 // Cuts the span wherever one of the others starts or ends, and returns the pieces in order.
 pub fn Span.cut(self, others: [Span]) -> List<Span> {
-  claim every at: Int {
-    result.count(piece => piece.has(at)) == if @has(at) { 1 } else { 0 }
-  }
-
+  claim result.size > 0 and result[0].first == @first and result[result.size - 1].last == @last
+  claim every at in 1..result.size { result[at].first == result[at - 1].last + 1 }
+  claim every piece in result { @first <= piece.first and piece.last <= @last }
   claim every piece in result {
     every other in others { piece.is_uncut_by(other) }
   }
