@@ -80,6 +80,22 @@ pub fn findings(checkout: [Mark], returned: [Mark]) -> List<Finding> {
   all
 }
 
+// A customer who brings a car back with no marks but those that it left with is billed for nothing,
+// in whatever order they're written.
+pub proof fn unchanged_car_has_no_findings(checkout: [Mark], returned: [Mark]) {
+  require every mark in returned {
+    any earlier in checkout { earlier == Mark { ..mark, line: earlier.line } }
+  }
+
+  claim findings(checkout, returned).is_empty()
+
+  spec found = findings(checkout, returned)
+  if found.size > 0 {
+    spec area = found[0].patches[0].area
+    prove times_listed(found[0].patches, Cell { column: area.left, row: area.top }) > 0
+  }
+}
+
 // Cuts the mark into bands of rows, along the edges of the checkout marks. All the rows of a band
 // have the same history, so they're judged together.
 fn new_damage(mark: Mark, checkout: [Mark]) -> List<Patch> {

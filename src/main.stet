@@ -38,6 +38,10 @@ fn read_scheme(file: cli.File) -> Scheme {
 }
 
 fn read_sheet(file: cli.File, company: Scheme) -> List<Mark> {
+  claim if succeeds {
+    any sheet.parse(_, _) returned marks { result == marks }
+  }
+
   contents = read_file(file)
   sheet.parse(source.words(contents), company) catch mistake { fail malformed(file, mistake) }
 }
@@ -49,6 +53,13 @@ fn print_report(text: Str) {
 }
 
 fn run(options: Options) {
+  // Nothing is printed until both sheets have been read without a mistake.
+  claim before io.with_stdout(_) {
+    read_sheet(file: options.checkout) returned _ and read_sheet(file: options.returned) returned _
+  }
+
+  claim never uses Stdout except [io.with_stdout]
+
   company = read_scheme(options.specification)
   checkout = read_sheet(options.checkout, company)
   returned = read_sheet(options.returned, company)
