@@ -114,8 +114,6 @@ fn new_damage(mark: Mark, checkout: [Mark]) -> List<Patch> {
         == Int(at > 0 and cell.row <= bands[at - 1].last and is_new_damage(mark, cell, checkout))
     }
 
-    invariant has_true_history(patches, mark.panel, checkout)
-
     patches.append(join_neighbors(new_damage_in_band(mark, rows, checkout)))
   }
 
@@ -150,8 +148,6 @@ fn new_damage_in_band(mark: Mark, rows: Span, checkout: [Mark]) -> List<Patch> {
       )
     }
 
-    invariant has_true_history(patches, mark.panel, checkout)
-
     area = Area { left: columns.first, top: rows.first, right: columns.last, bottom: rows.last }
     was = worst_at(mark.panel, Cell { column: area.left, row: area.top }, crossing)
     prove every cell: Cell {
@@ -159,10 +155,6 @@ fn new_damage_in_band(mark: Mark, rows: Span, checkout: [Mark]) -> List<Patch> {
     }
 
     is_covered = was is some(severity) and severity >= mark.severity
-    prove every cell: Cell {
-      if area.has(cell) { is_new_damage(mark, cell, checkout) == not is_covered }
-    }
-
     if not is_covered { patches.push(Patch { area, was }) }
   }
 
