@@ -76,15 +76,16 @@ standard error:
 ## What's proved and what's tested
 Proved, for any marks on grids of any size:
 
-- The comparison finds a return mark exactly when it has a cell that checkout didn't cover. It lists
-  each such cell once for that mark, and no other cell.
+- The comparison finds a return mark exactly when it has a cell that checkout didn't cover at an
+  equal or greater severity. It lists each such cell once for that mark, and no other cell.
 - Each listed cell comes with the worst severity that it had at checkout, or none if it was clean.
 - A car that comes back with only the marks that it left with has no new damage.
 - Every word found on a sheet becomes a mark, or else the sheet is refused. Every mark has a known
   panel and severity, and lies on its panel's grid.
-- Nothing is printed on standard output until both sheets have been accepted.
+- No report is printed until both sheets have been accepted.
 
-Only tested: finding the words and notes in a file, reading the specification, that a code is read
-as what it says, the line and column of a mistake, and turning the comparison's result into the
-report's text. The tests compare whole reports with a cell-by-cell model on generated sheets, and
-try damaged files, thousands of marks and the largest grid.
+Only tested: finding the words and notes in a file, reading the specification, that a valid code is
+accepted and read as what it says, the line and column of a mistake, that each sheet reaches the
+comparison in its own role, and turning the comparison's result into the report's text. The tests
+compare whole reports with a cell-by-cell model on generated sheets, and try damaged files,
+thousands of marks and the largest grid.

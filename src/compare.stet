@@ -59,6 +59,11 @@ pub fn findings(checkout: [Mark], returned: [Mark]) -> List<Finding> {
     returned.has(finding.mark) and not finding.patches.is_empty()
   }
 
+  // No mark is reported more often than it's on the return sheet.
+  claim every mark: Mark {
+    result.count(finding => finding.mark == mark) <= returned.count(other => other == mark)
+  }
+
   // Each cell of new damage is listed once, and no other cell is listed.
   claim every finding in result {
     every cell: Cell {
