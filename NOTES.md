@@ -23,3 +23,5 @@
 - Columns in messages count characters from 1. A tab is one character, and a byte-order mark is none.
 - Only the first mistake is reported. The files are checked in the order specification, checkout,
   return.
+- A row number may have leading zeros, so B02 is B2. The report writes codes in capitals, without
+  them.
