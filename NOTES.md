@@ -22,6 +22,7 @@
   number.
 - Columns in messages count characters from 1. A tab is one character, and a byte-order mark is none.
 - Only the first mistake is reported. The files are checked in the order specification, checkout,
-  return.
+  return, and each from its top, a word at a time. A word with a control character, or a byte that
+  isn't UTF-8, can't be read, so it's refused at that character whatever else is wrong with it.
 - A row number may have leading zeros, so B02 is B2. The report writes codes in capitals, without
   them.

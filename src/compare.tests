@@ -10,7 +10,7 @@ const company = scheme.parse("""
   severity 2 dent
   """)
 
-fn marks(codes: Str) -> List<Mark> { sheet.parse(source.words(codes), company) }
+fn marks(codes: Str) -> List<Mark> { sheet.parse(source.lines(codes), company) }
 
 // Returns each finding's patches, with any earlier severity after a slash.
 fn compare(checkout: Str, returned: Str) -> List<Text> {

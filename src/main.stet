@@ -43,7 +43,7 @@ fn read_sheet(file: cli.File, company: Scheme) -> List<Mark> {
   }
 
   contents = read_file(file)
-  sheet.parse(source.words(contents), company) catch mistake { fail malformed(file, mistake) }
+  sheet.parse(source.lines(contents), company) catch mistake { fail malformed(file, mistake) }
 }
 
 fn print_report(text: Str) {

@@ -49,6 +49,26 @@ test "a bad code in either sheet stops the comparison, and nothing is printed" w
   })
 }
 
+test "a bad cell on line 1 is reported ahead of a bad character on line 3" with scenarios {
+  character: List<u8> = each([1], [0xe9])
+  with_tool(() => {
+    write_file("out", concat(["LFD:E3:3\nRF:A1:4\n", character]))
+    expect run_command("out back spec")
+      == stopped(1, "out: line 1, column 5: E3 is off the grid of LFD, which runs from A1 to D3")
+  })
+}
+
+test "the files are checked in the order specification, checkout, return" with scenarios {
+  with_tool(() => {
+    write_file("bad1", "\n\n?")
+    write_file("bad2", "\n?")
+    write_file("bad3", "?")
+    expect run_command("bad2 bad3 bad1").stderr.starts_with("newdamage: bad1: line 3,")
+    expect run_command("bad2 bad3 spec").stderr.starts_with("newdamage: bad2: line 2,")
+    expect run_command("bad2 missing spec").stderr.starts_with("newdamage: bad2: line 2,")
+  })
+}
+
 test "a sheet given as the specification is refused" with scenarios {
   with_tool(() => {
     expect run_command("spec out back")

@@ -10,8 +10,8 @@ const company = schemes.parse("""
   """)
 
 fn report(checkout: Str, returned: Str) -> Text {
-  marks_out = sheet.parse(source.words(checkout), company)
-  write(marks_out, sheet.parse(source.words(returned), company), company)
+  marks_out = sheet.parse(source.lines(checkout), company)
+  write(marks_out, sheet.parse(source.lines(returned), company), company)
 }
 
 test "a mark's cells are grouped by what they were at checkout" {

@@ -3,7 +3,7 @@
 //     panel LFD 4x3 Left front door
 //     severity S scratch
 import ./grid { Cell, Coordinate }
-import ./source { Mistake, Place, Word }
+import ./source { Line, Mistake, Place, Word }
 
 // The grid runs from A1 to the last cell.
 pub data Panel { code: Text, last_cell: Cell, name: Text }
@@ -26,14 +26,7 @@ pub fn Scheme.find_severity(self, code: Str) -> Size? {
 
 pub fn parse(file: [u8]) -> Scheme {
   var scheme = Scheme { panels: [], severities: [] }
-  words = source.words(file)
-  for line in words.chunks_by(word => word.place.line) {
-    match line[0].text.lower_ascii() {
-      "panel" => scheme.add_panel(line)
-      "severity" => scheme.add_severity(line)
-      else => fail line[0].mistake("expected 'panel' or 'severity'")
-    }
-  }
+  for line in source.lines(file) { scheme.add_line(line) }
 
   place = Place { line: 1, column: 1 }
   if scheme.panels.is_empty() { fail Mistake { place, message: "no panel is defined" } }
@@ -41,22 +34,41 @@ pub fn parse(file: [u8]) -> Scheme {
   scheme
 }
 
-fn Scheme.add_panel(edit self, line: [Word]) {
-  [_, code, size, _, ..] = line
-    else fail line[0].mistake("expected a code, a grid size and a name, as in 'panel HD 6x4 Hood'")
-  if @find_panel(code.text) is not none { fail code.mistake("panel {code.text} is defined twice") }
-
-  @panels.push(Panel { code: parse_code(code), last_cell: parse_size(size), name: name(line[3..]) })
-}
-
-fn Scheme.add_severity(edit self, line: [Word]) {
-  [_, code, _, ..] =
-    line else fail line[0].mistake("expected a code and a name, as in 'severity D dent'")
-  if @find_severity(code.text) is not none {
-    fail code.mistake("severity {code.text} is defined twice")
+fn Scheme.add_line(edit self, line: Line) {
+  if line.words.first() is some(keyword) {
+    match keyword.text.lower_ascii() {
+      "panel" => @panels.push(@parse_panel(line))
+      "severity" => @severities.push(@parse_severity(line))
+      else => fail keyword.mistake("expected 'panel' or 'severity'")
+    }
   }
 
-  @severities.push(Severity { code: parse_code(code), name: name(line[2..]) })
+  line.refuse_flaw()
+}
+
+fn Scheme.parse_panel(self, line: Line) -> Panel {
+  if line.words.size < 4 and not line.is_cut_short {
+    fail line.words[0].mistake("expected a code, a grid size and a name, as in 'panel HD 6x4 Hood'")
+  }
+
+  word = line.word(1)
+  if @find_panel(word.text) is not none { fail word.mistake("panel {word.text} is defined twice") }
+  code = parse_code(word)
+  last_cell = parse_size(line.word(2))
+  Panel { code, last_cell, name: name(line.words[3..]) }
+}
+
+fn Scheme.parse_severity(self, line: Line) -> Severity {
+  if line.words.size < 3 and not line.is_cut_short {
+    fail line.words[0].mistake("expected a code and a name, as in 'severity D dent'")
+  }
+
+  word = line.word(1)
+  if @find_severity(word.text) is not none {
+    fail word.mistake("severity {word.text} is defined twice")
+  }
+
+  Severity { code: parse_code(word), name: name(line.words[2..]) }
 }
 
 fn parse_code(word: Word) -> Text {

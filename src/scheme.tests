@@ -58,3 +58,25 @@ test "a scheme needs a panel and a severity" {
   expect refusal("severity D dent") == "line 1, column 1: no panel is defined"
   expect refusal("panel HD 6x4 Hood") == "line 1, column 1: no severity is defined"
 }
+
+test "of two mistakes in a specification, the first is reported" {
+  (first, start) = each(
+    ("pannel HD 6x4 Hood", "line 1, column 1: expected 'panel'"),
+    ("panel H:D 6x4 Hood", "line 1, column 8: a code can only"),
+    ("panel H:D 0x4 Hood", "line 1, column 8: a code can only"),
+    ("panel HD 0x4 Hood", "line 1, column 10: expected a grid size"),
+    ("severity ! dent", "line 1, column 10: a code can only"),
+    ("panel HD 6x4 # Hood", "line 1, column 1: expected a code"),
+    ("panel HD 6x4 H\u{2}ood", "line 1, column 15: the control character U+0002"),
+  )
+  second = each("\u{1}", " \u{1}", "\n\n\u{1}", "\nseverity D", "\npanel RF 0x0 Roof")
+  expect refusal(first + second).starts_with(start)
+}
+
+test "a line that a flaw cuts short isn't blamed for the words that it lost" {
+  line = each("panel HD 6x4 Hood", "severity D dent")
+  at = each(0..=line.size)
+  expect refusal("{line[..at]}\u{1}{line[at..]}")
+    == "line 1, column {at + 1}: the control character U+0001 isn't allowed"
+  expect refusal("panel H:D \u{1}6x4 Hood").starts_with("line 1, column 8: a code can only")
+}

@@ -5,7 +5,7 @@
 import scan { Scanner }
 import ./grid { Area, Cell, Coordinate }
 import ./scheme { Panel, Scheme, code_characters }
-import ./source { Mistake, Word }
+import ./source { Line, Mistake, Word }
 
 // The panel and the severity are positions in the scheme's lists, so a greater severity is worse.
 pub data Mark { panel: Size, area: Area, severity: Size, line: Int }
@@ -18,14 +18,20 @@ pub spec fn Mark.fits(self, scheme: Scheme) -> Bool {
     and @area.bottom <= scheme.panels[@panel].last_cell.row
 }
 
-pub fn parse(words: [Word], scheme: Scheme) -> List<Mark> {
+pub fn parse(lines: [Line], scheme: Scheme) -> List<Mark> {
   // No word is skipped, and no mark is off its grid.
-  claim if succeeds { result.size == words.size }
+  claim if succeeds { result.size == lines.sum(line => line.words.size) }
   claim if succeeds {
     every mark in result { mark.fits(scheme) }
   }
 
-  words.map(word => parse_mark(word, scheme))
+  var marks = List<Mark>()
+  for line in lines {
+    marks.append(line.words.map(word => parse_mark(word, scheme)))
+    line.refuse_flaw()
+  }
+
+  marks
 }
 
 const letters = ascii_set_where(c => c is 'A'..='Z' | 'a'..='z')

@@ -8,7 +8,7 @@ const company = """
   severity D dent
   """
 
-fn read(sheet: [u8]) -> List<Mark> { parse(source.words(sheet), schemes.parse(company)) }
+fn read(sheet: [u8]) -> List<Mark> { parse(source.lines(sheet), schemes.parse(company)) }
 
 fn refusal(sheet: Str) -> Text {
   _ = read(sheet) catch mistake { return mistake.describe() }
@@ -65,4 +65,29 @@ test "a code with a character added is refused, or read as just what it says" {
   code.insert(each(1..=11), "{Char(u8(each(33..127)))}")
   marks = read(code) catch _ { return }
   expect marks.map(mark => mark.code(schemes.parse(company))) == [code.replace("0", "")]
+}
+
+// Each of these has one mistake, so many characters in.
+const bad_codes: List<(Text, Int, Text)> = [
+  ("HD:G1:S", 3, "G1 is off the grid of HD, which runs from A1 to F4"),
+  ("HD:A1", 5, "expected ':' and a severity, but the code ends"),
+  ("H\u{1}D:A1:S", 1, "the control character U+0001 isn't allowed"),
+  ("HD:A1:S\u{85}", 7, "the control character U+0085 isn't allowed"),
+  ("\u{7f}", 0, "the control character U+007F isn't allowed"),
+]
+
+test "of two mistakes on a sheet, the first is reported" {
+  (first, offset, message) = each(bad_codes)
+  (second, _, _) = each(bad_codes)
+  between = each(" ", " # ", "\n", "\nHD:A1:S\n")
+  expect refusal("HD:A1:S {first}{between}{second}") == "line 1, column {9 + offset}: {message}"
+}
+
+test "a flaw in a note is reported ahead of a later line's mistake" {
+  expect refusal("HD:A1:S # \u{1}\nHD:G1:S")
+    == "line 1, column 11: the control character U+0001 isn't allowed"
+}
+
+test "a code that can't be read is refused for that, and isn't judged in part" {
+  expect refusal("HD:G1:S\u{1}") == "line 1, column 8: the control character U+0001 isn't allowed"
 }

@@ -1,6 +1,7 @@
 // Returns each word with its line and column, or else the mistake.
 fn split(file: [u8]) -> Text {
-  found = words(file) catch mistake { return mistake.describe() }
+  if lines(file).filter_map(line => line.flaw).first() is some(flaw) { return flaw.describe() }
+  found = lines(file).flat_map(line => line.words)
   found.map(word => "{word.text}@{word.place.line}:{word.place.column}").join(" ")
 }
 
@@ -26,4 +27,17 @@ test "a note can't hide what looks like the next line" {
 test "a file in another encoding is refused" {
   expect split(concat(["a\n# é", [0xe9]])) == "line 2, column 4: the file isn't UTF-8 text"
   expect split([0xff, 0xfe, 'a', 0]) == "line 1, column 1: the file isn't UTF-8 text"
+}
+
+test "a flaw outside the note cuts its line short, before the word that has it" {
+  (file, words, is_cut_short) = each(
+    ("a b\u{1}c d", "a", true),
+    ("a b \u{1} d", "a b", true),
+    ("\u{1}a", "", true),
+    ("a \u{1}# b", "a", true),
+    ("a b #\u{1}", "a b", false),
+  )
+  line = lines(file)[0]
+  expect line.words.map(word => word.text).join(" ") == words
+  expect line.flaw is not none and line.is_cut_short == is_cut_short
 }
