@@ -20,6 +20,10 @@ spec fn is_new_damage(mark: Mark, cell: Cell, checkout: [Mark]) -> Bool {
   }
 }
 
+spec fn has_new_damage(mark: Mark, checkout: [Mark]) -> Bool {
+  any cell: Cell { is_new_damage(mark, cell, checkout) }
+}
+
 spec fn is_worst_at(was: Size?, panel: Size, cell: Cell, marks: [Mark]) -> Bool {
   if was is some(severity) {
     (any mark in marks { is_on(mark, panel, cell) and mark.severity == severity })
@@ -64,6 +68,10 @@ pub fn findings(checkout: [Mark], returned: [Mark]) -> List<Finding> {
     result.count(finding => finding.mark == mark) <= returned.count(other => other == mark)
   }
 
+  // The findings are the marks with new damage, in the order of the return sheet.
+  claim result.map(finding => finding.mark)
+    == returned.filter(mark => has_new_damage(mark, checkout))
+
   // Each cell of new damage is listed once, and no other cell is listed.
   claim every finding in result {
     every cell: Cell {
@@ -77,8 +85,16 @@ pub fn findings(checkout: [Mark], returned: [Mark]) -> List<Finding> {
   }
 
   var all = List<Finding>()
-  for mark in returned {
+  for at, mark in returned {
+    invariant all.map(finding => finding.mark)
+      == returned[..at].filter(other => has_new_damage(other, checkout))
+
     patches = new_damage(mark, checkout)
+    prove if patches.size > 0 {
+      area = patches[0].area
+      times_listed(patches, Cell { column: area.left, row: area.top }) > 0
+    }
+
     if not patches.is_empty() { all.push(Finding { mark, patches }) }
   }
 
