@@ -11,7 +11,20 @@ pub data Panel { code: Text, last_cell: Cell, name: Text }
 pub data Severity { code: Text, name: Text }
 
 // Codes are kept in capitals. The severities run from the lightest to the worst.
-pub data Scheme { panels: List<Panel>, severities: List<Severity> }
+pub type Scheme { pub readonly panels: List<Panel>, pub readonly severities: List<Severity> }
+  claim are_codes(@panels.map(panel => panel.code))
+  claim are_codes(@severities.map(severity => severity.code))
+
+pub spec fn is_code(text: [u8]) -> Bool {
+  text.size > 0 and every byte in text { byte is 'A'..='Z' | 'a'..='z' | '0'..='9' | '_' | '-' }
+}
+
+// No code can be taken for another one.
+spec fn are_codes(codes: [Text]) -> Bool {
+  every at, code in codes {
+    is_code(code) and every earlier in 0..at { not codes[earlier].equals_no_case_ascii(code) }
+  }
+}
 
 // What the code of a panel or a severity is made of.
 pub const code_characters = ascii_set_where(c => c is 'A'..='Z' | 'a'..='z' | '0'..='9' | '_' | '-')
@@ -24,9 +37,106 @@ pub fn Scheme.find_severity(self, code: Str) -> Size? {
   @severities.find_where(severity => severity.code.equals_no_case_ascii(code))
 }
 
+spec fn begins_with(line: Line, keyword: [u8]) -> Bool {
+  line.words.size > 0 and line.words[0].text.lower_ascii() == keyword
+}
+
+// Both kinds of definition have their code after the keyword, and end with a name.
+spec fn gives_code(line: Line, code: [u8]) -> Bool {
+  line.words.size > 1 and line.words[1].text.equals_no_case_ascii(code)
+}
+
+spec fn gives_name(line: Line, from: Size, name: [u8]) -> Bool {
+  line.words.size > from and name == line.words[from..].map(word => word.text).join(" ")
+}
+
+// The grid's last cell, if the text is a size such as 6x4.
+spec fn grid_size(text: [u8]) -> Cell? {
+  (columns, rows) = text.lower_ascii().cut('x')
+  column = try columns.parse_digits(10)
+  row = try (try rows).parse_digits(10)
+  if column >= 1 and row >= 1 { Cell { column, row } } else { none }
+}
+
+spec fn defines_panel(line: Line, panel: Panel) -> Bool {
+  gives_code(line, panel.code)
+    and gives_name(line, 3, panel.name)
+    and grid_size(line.words[2].text) == panel.last_cell
+}
+
+spec fn defines_severity(line: Line, severity: Severity) -> Bool {
+  gives_code(line, severity.code) and gives_name(line, 2, severity.name)
+}
+
+// The first panel is the first one that the lines define, and so on, and likewise the severities.
+spec fn Scheme.is_defined_by(self, lines: [Line]) -> Bool {
+  panel_lines = lines.filter(line => begins_with(line, "panel"))
+  severity_lines = lines.filter(line => begins_with(line, "severity"))
+  @panels.size == panel_lines.size
+    and @severities.size == severity_lines.size
+    and (every at, panel in @panels { defines_panel(panel_lines[at], panel) })
+    and every rank, severity in @severities { defines_severity(severity_lines[rank], severity) }
+}
+
+spec fn has_new_code(line: Line, keyword: [u8], above: [Line]) -> Bool {
+  line.words.size > 1
+    and is_code(line.words[1].text)
+    and every other in above.filter(each => begins_with(each, keyword)) {
+      not gives_code(other, line.words[1].text)
+    }
+}
+
+spec fn is_valid_panel(line: Line, above: [Line]) -> Bool {
+  line.words.size > 3
+    and has_new_code(line, "panel", above)
+    and grid_size(line.words[2].text) is not none
+}
+
+spec fn is_valid_severity(line: Line, above: [Line]) -> Bool {
+  line.words.size > 2 and has_new_code(line, "severity", above)
+}
+
+spec fn is_valid_line(line: Line, above: [Line]) -> Bool {
+  line.flaw is none
+    and (line.words.is_empty()
+      or (begins_with(line, "panel") and is_valid_panel(line, above))
+      or (begins_with(line, "severity") and is_valid_severity(line, above)))
+}
+
+spec fn are_valid_before(lines: [Line], end: Int) -> Bool {
+  require 0 <= end <= lines.size
+
+  every at in 0..end { is_valid_line(lines[at], lines[..at]) }
+}
+
 pub fn parse(file: [u8]) -> Scheme {
+  spec written = source.lines(file)
+
+  // A severity's rank is its place in the file, and a panel has the grid that's written for it.
+  claim if succeeds { result.is_defined_by(written) }
+
+  // A file is accepted exactly when each line is valid, and it has a panel and a severity.
+  claim succeeds
+    == (are_valid_before(written, written.size)
+      and written.any(line => begins_with(line, "panel"))
+      and written.any(line => begins_with(line, "severity")))
+
+  // The mistake that's reported is on the first line that has one.
+  claim if fails mistake {
+    every at, line in written {
+      if are_valid_before(written, at) and not is_valid_line(line, written[..at]) {
+        line.has(mistake)
+      }
+    }
+  }
+
   var scheme = Scheme { panels: [], severities: [] }
-  for line in source.lines(file) { scheme.add_line(line) }
+  lines = source.lines(file)
+  for at, line in lines {
+    invariant scheme.is_defined_by(lines[..at]) and are_valid_before(lines, at)
+
+    scheme.add_line(line, proof_only(lines[..at]))
+  }
 
   place = Place { line: 1, column: 1 }
   if scheme.panels.is_empty() { fail Mistake { place, message: "no panel is defined" } }
@@ -34,19 +144,24 @@ pub fn parse(file: [u8]) -> Scheme {
   scheme
 }
 
-fn Scheme.add_line(edit self, line: Line) {
-  if line.words.first() is some(keyword) {
-    match keyword.text.lower_ascii() {
-      "panel" => @panels.push(@parse_panel(line))
-      "severity" => @severities.push(@parse_severity(line))
-      else => fail keyword.mistake("expected 'panel' or 'severity'")
-    }
-  }
+fn Scheme.add_line(edit self, line: Line, above: ProofOnly<[Line]>) {
+  proved require @is_defined_by(above)
+  claim succeeds == is_valid_line(line, above)
+  claim if succeeds { @is_defined_by(above + [line]) }
+  claim if fails mistake { line.has(mistake) }
 
-  line.refuse_flaw()
+  keyword = line.words.first() else return line.refuse_flaw()
+  match keyword.text.lower_ascii() {
+    "panel" => @panels.push(@parse_panel(line))
+    "severity" => @severities.push(@parse_severity(line))
+    else => fail keyword.mistake("expected 'panel' or 'severity'")
+  }
 }
 
 fn Scheme.parse_panel(self, line: Line) -> Panel {
+  claim if succeeds { defines_panel(line, result) and is_code(result.code) }
+  claim if fails mistake { line.has(mistake) }
+
   if line.words.size < 4 and not line.is_cut_short {
     fail line.words[0].mistake("expected a code, a grid size and a name, as in 'panel HD 6x4 Hood'")
   }
@@ -55,10 +170,14 @@ fn Scheme.parse_panel(self, line: Line) -> Panel {
   if @find_panel(word.text) is not none { fail word.mistake("panel {word.text} is defined twice") }
   code = parse_code(word)
   last_cell = parse_size(line.word(2))
+  line.refuse_flaw()
   Panel { code, last_cell, name: name(line.words[3..]) }
 }
 
 fn Scheme.parse_severity(self, line: Line) -> Severity {
+  claim if succeeds { defines_severity(line, result) and is_code(result.code) }
+  claim if fails mistake { line.has(mistake) }
+
   if line.words.size < 3 and not line.is_cut_short {
     fail line.words[0].mistake("expected a code and a name, as in 'severity D dent'")
   }
@@ -68,10 +187,16 @@ fn Scheme.parse_severity(self, line: Line) -> Severity {
     fail word.mistake("severity {word.text} is defined twice")
   }
 
-  Severity { code: parse_code(word), name: name(line.words[2..]) }
+  code = parse_code(word)
+  line.refuse_flaw()
+  Severity { code, name: name(line.words[2..]) }
 }
 
 fn parse_code(word: Word) -> Text {
+  claim succeeds == every byte in word.text.bytes { code_characters.has(byte) }
+  claim if succeeds { result.equals_no_case_ascii(word.text) }
+  claim if succeeds { is_code(result) }
+
   end = word.text.skip(0, code_characters)
   if end < word.text.size {
     fail word.mistake("a code can only have the letters A to Z, digits, '-' and '_'", at: end)
@@ -82,6 +207,9 @@ fn parse_code(word: Word) -> Text {
 
 // Reads a size such as 6x4, and returns the last cell of that grid.
 fn parse_size(word: Word) -> Cell {
+  claim succeeds == (grid_size(word.text) is not none)
+  claim if succeeds { grid_size(word.text) == result }
+
   size = word.text.lower_ascii()
   if size.cut('x') is (columns, some(rows))
       and parse_count(columns) is some(column)

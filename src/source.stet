@@ -3,7 +3,7 @@
 // A position in a file. Both count from 1, and the column counts characters.
 pub data Place { line: Int, column: Int }
 
-pub data Word { text: Text, place: Place }
+pub data Word { text: Text, place: Place } where text.size > 0
 
 // Something wrong in a file, which stops the comparison.
 pub data Mistake { place: Place, message: Text }
@@ -13,8 +13,21 @@ pub data Mistake { place: Place, message: Text }
 pub data Line { words: List<Word>, flaw: Mistake?, is_cut_short: Bool }
   where flaw is not none or not is_cut_short
 
+// The mistake is placed at one of the word's characters, or just after the last.
+pub spec fn Word.has(self, mistake: Mistake) -> Bool {
+  mistake.place.line == @place.line
+    and @place.column <= mistake.place.column <= @place.column + @text.char_count()
+}
+
+pub spec fn Line.has(self, mistake: Mistake) -> Bool {
+  @flaw == mistake or any word in @words { word.has(mistake) }
+}
+
 // Returns a mistake at a byte offset in the word.
 pub fn Word.mistake(self, message: Str, at: Size = 0) -> Mistake {
+  claim @has(result)
+
+  proof char_counts_add(@text, at, @text.size)
   column = @place.column + @text[..at].char_count()
   Mistake { place: Place { ..@place, column }, message }
 }
