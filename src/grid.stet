@@ -80,6 +80,35 @@ fn Span.first_piece(self, others: [Span]) -> Span {
   Span { first: @first, last }
 }
 
+pub spec fn is_letter(byte: u8) -> Bool { byte is 'A'..='Z' | 'a'..='z' }
+
+// A is 1, Z is 26 and AA is 27, in either case.
+pub spec fn column_named(letters: [u8]) -> Int {
+  claim result >= 0
+
+  last = letters.last() else return 0
+  26 * column_named(letters[..letters.size - 1]) + max(digit_of(last) - 9, 0)
+}
+
+// The cell that a text such as B2 means, if it's one.
+pub spec fn cell_named(text: [u8]) -> Cell? {
+  claim if result is not none { not text.has('-') and not text.has(':') }
+
+  digits_start = try text.find_where(byte => not is_letter(byte))
+  column = column_named(text[..digits_start])
+  row = try text[digits_start..].parse_digits(10)
+  if 1 <= column <= Int.max_value() and row >= 1 { Cell { column, row } } else { none }
+}
+
+// The area that a text such as B2 or B2-C3 means, if it's one.
+pub spec fn area_named(text: [u8]) -> Area? {
+  (before, after) = text.cut('-')
+  first = try cell_named(before)
+  last = try cell_named(after else before)
+  if first.column > last.column or first.row > last.row { return none }
+  Area { left: first.column, top: first.row, right: last.column, bottom: last.row }
+}
+
 // Columns run from A to Z, and then AA, AB and so on.
 fn column_letters(column: Coordinate) -> Text {
   var letters = "", rest: Int = column

@@ -3,7 +3,7 @@
 //     code = panel ":" cell [ "-" cell ] ":" severity
 //     cell = letters digits
 import scan { Scanner }
-import ./grid { Area, Cell, Coordinate }
+import ./grid { Area, Cell, area_named, cell_named, column_named, is_letter }
 import ./scheme { Panel, Scheme, code_characters }
 import ./source { Line, Mistake, Word }
 
@@ -18,6 +18,41 @@ pub spec fn Mark.fits(self, scheme: Scheme) -> Bool {
     and @area.bottom <= scheme.panels[@panel].last_cell.row
 }
 
+// The mark that a word means, if it's a code with a known panel and severity, on that panel's grid.
+pub spec fn mark_named(word: Word, scheme: Scheme) -> Mark? {
+  (panel_code, after_panel) = word.text.bytes.cut(':')
+  (cells, after_cells) = (try after_panel).cut(':')
+  severity_code = try after_cells
+  mark = Mark {
+    panel: try scheme.panels.find_where(panel => panel.code.equals_no_case_ascii(panel_code)),
+    area: try area_named(cells),
+    severity: try scheme.severities.find_where(one => one.code.equals_no_case_ascii(severity_code)),
+    line: word.place.line,
+  }
+
+  if mark.fits(scheme) { mark } else { none }
+}
+
+spec fn are_codes(words: [Word], scheme: Scheme) -> Bool {
+  every word in words { mark_named(word, scheme) is not none }
+}
+
+spec fn are_valid(lines: [Line], scheme: Scheme) -> Bool {
+  every line in lines { line.flaw is none and are_codes(line.words, scheme) }
+}
+
+// The mistake is in the line's first word that isn't a code, or else it's the line's flaw.
+spec fn is_first_on(line: Line, mistake: Mistake, scheme: Scheme) -> Bool {
+  match line.words.find_where(word => mark_named(word, scheme) is none) {
+    some(at) => line.words[at].has(mistake)
+    none => line.flaw == mistake
+  }
+}
+
+spec fn are_marks_of(marks: [Mark], words: [Word], scheme: Scheme) -> Bool {
+  marks.size == words.size and every at, mark in marks { mark_named(words[at], scheme) == mark }
+}
+
 pub fn parse(lines: [Line], scheme: Scheme) -> List<Mark> {
   // No word is skipped, and no mark is off its grid.
   claim if succeeds { result.size == lines.sum(line => line.words.size) }
@@ -25,12 +60,40 @@ pub fn parse(lines: [Line], scheme: Scheme) -> List<Mark> {
     every mark in result { mark.fits(scheme) }
   }
 
-  var marks = List<Mark>()
-  for line in lines {
-    marks.append(line.words.map(word => parse_mark(word, scheme)))
-    line.refuse_flaw()
+  // The marks are what the words say, in the order that they were written.
+  claim if succeeds {
+    are_marks_of(result, lines.flat_map(line => line.words), scheme)
   }
 
+  // A sheet is accepted exactly when it has no flaw and all of its words are codes.
+  claim succeeds == are_valid(lines, scheme)
+
+  // The mistake that's reported is the first.
+  claim if fails mistake {
+    any at, line in lines {
+      are_valid(lines[..at], scheme) and is_first_on(line, mistake, scheme)
+    }
+  }
+
+  var marks = List<Mark>()
+  for at, line in lines {
+    invariant are_valid(lines[..at], scheme)
+    invariant are_marks_of(marks, lines[..at].flat_map(above => above.words), scheme)
+
+    marks.append(parse_line(line, scheme))
+  }
+
+  marks
+}
+
+fn parse_line(line: Line, scheme: Scheme) -> List<Mark> {
+  claim succeeds == (line.flaw is none and are_codes(line.words, scheme))
+  claim if succeeds { are_marks_of(result, line.words, scheme) }
+  claim if fails mistake { is_first_on(line, mistake, scheme) }
+
+  var marks = List<Mark>()
+  for word in line.words { marks.push(parse_mark(word, scheme)) }
+  line.refuse_flaw()
   marks
 }
 
@@ -38,7 +101,8 @@ const letters = ascii_set_where(c => c is 'A'..='Z' | 'a'..='z')
 const digits = ascii_set("0123456789")
 
 fn parse_mark(word: Word, scheme: Scheme) -> Mark {
-  claim if succeeds { result.fits(scheme) }
+  claim if succeeds { mark_named(word, scheme) == result }
+  claim if fails mistake { mark_named(word, scheme) is none and word.has(mistake) }
 
   var scanner = scan.new(word.text)
   panel = read_panel(edit scanner, word, scheme)
@@ -50,7 +114,33 @@ fn parse_mark(word: Word, scheme: Scheme) -> Mark {
   Mark { panel, area, severity, line: word.place.line }
 }
 
+// The scanner has moved past the start of what was left, and this is the part that it passed.
+spec fn eaten(before: Scanner, after: Scanner) -> [u8] {
+  before.rest.bytes[..max(before.rest.size - after.rest.size, 0)]
+}
+
+spec fn has_moved_on(before: Scanner, after: Scanner) -> Bool {
+  after.rest.size <= before.rest.size
+    and after.rest == before.rest.bytes[before.rest.size - after.rest.size..]
+}
+
 fn read_panel(edit scanner: Scanner, word: Word, scheme: Scheme) -> Size {
+  claim if succeeds {
+    has_moved_on(old scanner, scanner)
+      and not eaten(old scanner, scanner).has(':')
+      and scheme.panels.find_where(
+        panel => panel.code.equals_no_case_ascii(eaten(old scanner, scanner))
+      ) == result
+  }
+
+  claim if scheme.panels.any(
+    panel => panel.code.equals_no_case_ascii((old scanner).rest.bytes.cut(':').0)
+  ) {
+    succeeds and eaten(old scanner, scanner) == (old scanner).rest.bytes.cut(':').0
+  }
+
+  claim if fails mistake { word.has(mistake) }
+
   code = scanner.eat_while(code_characters)
   if code.is_empty() {
     fail unexpected(scanner, word, "a code, as in PANEL:CELLS:SEVERITY")
@@ -60,6 +150,16 @@ fn read_panel(edit scanner: Scanner, word: Word, scheme: Scheme) -> Size {
 }
 
 fn read_severity(edit scanner: Scanner, word: Word, scheme: Scheme) -> Size {
+  claim if succeeds and scanner.rest.size == 0 {
+    scheme.severities.find_where(one => one.code.equals_no_case_ascii((old scanner).rest)) == result
+  }
+
+  claim if scheme.severities.any(one => one.code.equals_no_case_ascii((old scanner).rest)) {
+    succeeds and scanner.rest.size == 0
+  }
+
+  claim if fails mistake { word.has(mistake) }
+
   at = scanner.offset()
   code = scanner.eat_while(code_characters)
   if code.is_empty() { fail unexpected(scanner, word, "a severity") }
@@ -69,11 +169,42 @@ fn read_severity(edit scanner: Scanner, word: Word, scheme: Scheme) -> Size {
   }
 }
 
+spec fn is_on_grid(column: Int, row: Int, panel: Panel) -> Bool {
+  column <= panel.last_cell.column and row <= panel.last_cell.row
+}
+
 // A range with its corners in another order is refused and not mended, since it may be a typo.
 fn read_area(edit scanner: Scanner, word: Word, panel: Panel) -> Area {
+  claim if succeeds {
+    has_moved_on(old scanner, scanner)
+      and not eaten(old scanner, scanner).has(':')
+      and area_named(eaten(old scanner, scanner)) == result
+      and is_on_grid(result.right, result.bottom, panel)
+  }
+
+  spec cells = (old scanner).rest.bytes.cut(':').0
+  claim if area_named(cells) is some(area) and is_on_grid(area.right, area.bottom, panel) {
+    succeeds and eaten(old scanner, scanner) == cells
+  }
+
+  claim if fails mistake { word.has(mistake) }
+
   at = scanner.offset()
   first = read_cell(edit scanner, word, panel)
-  last = if scanner.eat("-") { read_cell(edit scanner, word, panel) } else { first }
+  spec before_dash = eaten(old scanner, scanner)
+  last = if scanner.eat("-") {
+    spec at_last = scanner
+    prove (old scanner).rest == before_dash + ['-'] + scanner.rest.bytes
+    prove cells == before_dash + ['-'] + scanner.rest.bytes.cut(':').0
+    proof cut_join(before_dash, '-', scanner.rest.bytes.cut(':').0)
+    corner = read_cell(edit scanner, word, panel)
+    prove eaten(old scanner, scanner) == before_dash + ['-'] + eaten(at_last, scanner)
+    proof cut_join(before_dash, '-', eaten(at_last, scanner))
+    corner
+  } else {
+    first
+  }
+
   if first.column > last.column or first.row > last.row {
     range = scanner.text_since(at)
     fail word.mistake("the range {range} has to run from its top left to its bottom right", at)
@@ -83,6 +214,19 @@ fn read_area(edit scanner: Scanner, word: Word, panel: Panel) -> Area {
 }
 
 fn read_cell(edit scanner: Scanner, word: Word, panel: Panel) -> Cell {
+  claim if succeeds {
+    has_moved_on(old scanner, scanner)
+      and cell_named(eaten(old scanner, scanner)) == result
+      and is_on_grid(result.column, result.row, panel)
+  }
+
+  spec text = (old scanner).rest.bytes.cut(':').0.cut('-').0
+  claim if cell_named(text) is some(cell) and is_on_grid(cell.column, cell.row, panel) {
+    succeeds and eaten(old scanner, scanner) == text
+  }
+
+  claim if fails mistake { word.has(mistake) }
+
   at = scanner.offset()
   column_letters = scanner.eat_while(letters)
   if column_letters.is_empty() { fail unexpected(scanner, word, "a cell, as in B2") }
@@ -104,8 +248,15 @@ fn read_cell(edit scanner: Scanner, word: Word, panel: Panel) -> Cell {
 
 // Returns 1 for A, 26 for Z and 27 for AA, or none if the number would overflow.
 fn column_number(column_letters: Str) -> Int? {
+  proved require every letter in column_letters.bytes { is_letter(letter) }
+  claim if result is some(column) { column == column_named(column_letters) }
+  claim if result is none { column_named(column_letters) > Int.max_value() }
+
   var number = 0
-  for letter in column_letters.bytes {
+  for at, letter in column_letters.bytes {
+    invariant number == column_named(column_letters.bytes[..at])
+
+    proof more_letters_come_later(column_letters, at + 1)
     number = try (try number.checked_mul(26)).checked_add(Int(letter.lower_ascii()) - 'a' + 1)
   }
 
@@ -125,4 +276,12 @@ fn unexpected(scanner: Scanner, word: Word, expected: Str) -> Mistake {
 // Writes the mark as a code, which reads back as the same mark.
 pub fn Mark.code(self, scheme: Scheme) -> Text {
   "{scheme.panels[@panel].code}:{@area.code()}:{scheme.severities[@severity].code}"
+}
+
+proof fn more_letters_come_later(text: [u8], size: Int) {
+  require 0 <= size <= text.size
+  decreases text.size
+  claim column_named(text[..size]) <= column_named(text)
+
+  if size < text.size { more_letters_come_later(text[..text.size - 1], size) }
 }
