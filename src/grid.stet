@@ -109,10 +109,40 @@ pub spec fn area_named(text: [u8]) -> Area? {
   Area { left: first.column, top: first.row, right: last.column, bottom: last.row }
 }
 
+spec fn column_text(column: Int) -> [u8] {
+  claim column_named(result) == max(column, 0)
+  claim every byte in result { 'A' <= byte <= 'Z' }
+
+  if column <= 0 { return [] }
+  column_text((column - 1) / 26) + [u8('A' + (column - 1) % 26)]
+}
+
+spec fn cell_text(cell: Cell) -> [u8] {
+  claim cell_named(result) == cell
+
+  proof number_reads_back(cell.row, 0)
+
+  column_text(cell.column) + decimal(cell.row)
+}
+
+// How an area is written, which reads back as the same area.
+pub spec fn area_text(area: Area) -> [u8] {
+  claim area_named(result) == area and not result.has(':')
+
+  first = Cell { column: area.left, row: area.top }
+  last = Cell { column: area.right, row: area.bottom }
+  proof cut_join(cell_text(first), '-', cell_text(last))
+  if first == last { cell_text(first) } else { cell_text(first) + "-" + cell_text(last) }
+}
+
 // Columns run from A to Z, and then AA, AB and so on.
 fn column_letters(column: Coordinate) -> Text {
+  claim result == column_text(column)
+
   var letters = "", rest: Int = column
   while rest > 0 {
+    invariant column_text(rest) + letters.bytes == column_text(column)
+
     letters = "{Char('A' + u8((rest - 1) % 26))}{letters}"
     rest = (rest - 1) / 26
   }
@@ -120,10 +150,16 @@ fn column_letters(column: Coordinate) -> Text {
   letters
 }
 
-pub fn Cell.code(self) -> Text { "{column_letters(@column)}{@row}" }
+pub fn Cell.code(self) -> Text {
+  claim result == cell_text(self)
+
+  "{column_letters(@column)}{@row}"
+}
 
 // Writes the area as a sheet would: B2 for one cell, and B2-C3 for more.
 pub fn Area.code(self) -> Text {
+  claim result == area_text(self)
+
   first = Cell { column: @left, row: @top }
   last = Cell { column: @right, row: @bottom }
   if first == last { first.code() } else { "{first.code()}-{last.code()}" }

@@ -3,7 +3,7 @@
 //     code = panel ":" cell [ "-" cell ] ":" severity
 //     cell = letters digits
 import scan { Scanner }
-import ./grid { Area, Cell, area_named, cell_named, column_named, is_letter }
+import ./grid { Area, Cell, area_named, area_text, cell_named, column_named, is_letter }
 import ./scheme { Panel, Scheme, code_characters }
 import ./source { Line, Mistake, Word }
 
@@ -273,8 +273,26 @@ fn unexpected(scanner: Scanner, word: Word, expected: Str) -> Mistake {
   word.mistake("expected {expected}, but {found}", scanner.offset())
 }
 
+pub spec fn mark_text(mark: Mark, scheme: Scheme) -> [u8] {
+  panel = scheme.panels.get(mark.panel) else return []
+  severity = scheme.severities.get(mark.severity) else return []
+  panel.code.bytes + ":" + area_text(mark.area) + ":" + severity.code.bytes
+}
+
+pub proof fn code_reads_back(mark: Mark, word: Word, scheme: Scheme) {
+  require mark.fits(scheme), word.text == mark_text(mark, scheme), word.place.line == mark.line
+
+  claim mark_named(word, scheme) == mark
+
+  spec severity = scheme.severities[mark.severity].code.bytes
+  cut_join(scheme.panels[mark.panel].code, ':', area_text(mark.area) + ":" + severity)
+  cut_join(area_text(mark.area), ':', severity)
+}
+
 // Writes the mark as a code, which reads back as the same mark.
 pub fn Mark.code(self, scheme: Scheme) -> Text {
+  claim result == mark_text(self, scheme)
+
   "{scheme.panels[@panel].code}:{@area.code()}:{scheme.severities[@severity].code}"
 }
 
