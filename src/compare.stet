@@ -43,7 +43,7 @@ spec fn has_true_history(patches: [Patch], panel: Size, checkout: [Mark]) -> Boo
   }
 }
 
-spec fn times_listed(patches: [Patch], cell: Cell) -> Int {
+pub spec fn times_listed(patches: [Patch], cell: Cell) -> Int {
   patches.count(patch => patch.area.has(cell))
 }
 
