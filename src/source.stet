@@ -27,8 +27,8 @@ pub spec fn Line.has(self, mistake: Mistake) -> Bool {
 pub fn Word.mistake(self, message: Str, at: Size = 0) -> Mistake {
   claim @has(result)
 
-  proof char_counts_add(@text, at, @text.size)
   column = @place.column + @text[..at].char_count()
+  proof char_counts_add(@text, at, @text.size)
   Mistake { place: Place { ..@place, column }, message }
 }
 
