@@ -25,6 +25,10 @@ Options is cli.Cli {
 type Failure = malformed(Text) | read_failed(Text) | write_failed(Text)
 
 fn read_file(file: cli.File) -> List<u8> {
+  claim if succeeds {
+    any io.read(path, _) returned contents { path == file.path() and result == contents }
+  }
+
   io.read(file.path()) catch e { fail Failure.read_failed(e.unquoted()) }
 }
 
@@ -33,13 +37,19 @@ fn malformed(file: cli.File, mistake: Mistake) -> Failure {
 }
 
 fn read_scheme(file: cli.File) -> Scheme {
+  claim if succeeds {
+    any read_file(opened) returned contents { opened == file and result == scheme.parse(contents) }
+  }
+
   contents = read_file(file)
   scheme.parse(contents) catch mistake { fail malformed(file, mistake) }
 }
 
 fn read_sheet(file: cli.File, company: Scheme) -> List<Mark> {
   claim if succeeds {
-    any sheet.parse(_, _) returned marks { result == marks }
+    any read_file(opened) returned contents {
+      opened == file and result == sheet.parse(source.lines(contents), company)
+    }
   }
 
   contents = read_file(file)
@@ -47,6 +57,8 @@ fn read_sheet(file: cli.File, company: Scheme) -> List<Mark> {
 }
 
 fn print_report(text: Str) {
+  claim if succeeds { io.printed() == text.bytes }
+
   io.with_stdout(add => add(text)) catch e {
     fail Failure.write_failed("the report is incomplete: {e.text()}")
   }
@@ -60,6 +72,22 @@ fn run(options: Options) {
 
   claim never uses Stdout except [io.with_stdout]
 
+  // What's printed is the whole report, with each file in its own role.
+  claim if succeeds {
+    any read_scheme(spec_file) returned rules {
+      any read_sheet(out_file, out_rules) returned marks_out {
+        any read_sheet(back_file, back_rules) returned marks_back {
+          spec_file == options.specification
+            and out_file == options.checkout
+            and back_file == options.returned
+            and out_rules == rules
+            and back_rules == rules
+            and io.printed() == report.write(marks_out, marks_back, rules).bytes
+        }
+      }
+    }
+  }
+
   company = read_scheme(options.specification)
   checkout = read_sheet(options.checkout, company)
   returned = read_sheet(options.returned, company)
@@ -72,6 +100,16 @@ fn report_error(exit_code: u8, message: Str) -> u8 {
 }
 
 fn main() -> u8 {
+  // Apart from the help, only `run` prints, and it gets the files that the command line named.
+  claim never uses Stdout except [run, cli.read, cli.report]
+  claim run.calls.size <= 1
+  claim before run(given) {
+    any cli.read<Options>(_, _, _, _, _) returned named { given == named }
+  }
+
+  // A comparison that stopped never looks like one that found nothing.
+  claim if run failed _ { result != 0 }
+
   options = cli.read<Options>("newdamage") catch e { return cli.report(e) }
   run(options) catch failure {
     return match failure {
