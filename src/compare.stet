@@ -20,7 +20,7 @@ spec fn is_new_damage(mark: Mark, cell: Cell, checkout: [Mark]) -> Bool {
   }
 }
 
-spec fn has_new_damage(mark: Mark, checkout: [Mark]) -> Bool {
+pub spec fn has_new_damage(mark: Mark, checkout: [Mark]) -> Bool {
   any cell: Cell { is_new_damage(mark, cell, checkout) }
 }
 

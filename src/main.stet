@@ -107,8 +107,8 @@ fn main() -> u8 {
     any cli.read<Options>(_, _, _, _, _) returned named { given == named }
   }
 
-  // A comparison that stopped never looks like one that found nothing.
-  claim if run failed _ { result != 0 }
+  // A valid command line ends with 0 exactly when the comparison ran to its end.
+  claim if cli.read<Options>(_, _, _, _, _) returned _ { (result == 0) == run returned _ }
 
   options = cli.read<Options>("newdamage") catch e { return cli.report(e) }
   run(options) catch failure {

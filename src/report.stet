@@ -40,6 +40,11 @@ pub fn write(checkout: [Mark], returned: [Mark], scheme: Scheme) -> Text {
     == found.flat_map(finding => entry(finding, scheme).bytes + "\n")
       + ending_text(found.size, checkout.size, returned.size)
 
+  // A customer whose car has only old damage is told so, ahead of anything else.
+  claim if every mark in returned { not compare.has_new_damage(mark, checkout) } {
+    result.starts_with("No new damage.\n")
+  }
+
   findings = compare.findings(checkout, returned)
   var report = ""
   for finding in findings { report.add("{entry(finding, scheme)}\n") }
