@@ -134,6 +134,10 @@ pub fn lines(file: [u8]) -> List<Line> {
     if line.flaw is none { loses_nothing(line, line_bytes(file)[index]) }
   }
 
+  // No file makes it crash or hang.
+  claim never panics
+  claim terminates
+
   var all = List<Line>()
   for bytes in (file.strip_prefix(byte_order_mark) else file).split('\n') {
     all.push(read_line(bytes.strip_suffix("\r") else bytes, all.size + 1))
@@ -165,13 +169,16 @@ fn read_line(bytes: [u8], number: Int) -> Line {
 // Control characters are refused even in a note. An editor may show one as a line break, and then
 // the note would swallow codes that seem to be on the next line.
 fn readable_size(line: [u8]) -> Size {
-  claim result == flaw_start(line, 0)
+  claim result == flaw_start(line, 0) and is_utf8(line[..result])
 
   var at = 0
   while line.decode_char(at) is some((character, size)) {
     invariant at <= line.size and flaw_start(line, at) == flaw_start(line, 0)
+    invariant is_utf8(line[..at])
 
     if character != '\t' and character.is_unsafe_to_print() { break }
+    prove is_utf8(line[at..at + size])
+    proof utf8_join(line[..at], line[at..at + size])
     at += size
   }
 
