@@ -69,6 +69,21 @@ test "the files are checked in the order specification, checkout, return" with s
   })
 }
 
+test "a severity's rank is its place in the specification, and not its number" with scenarios {
+  with_tool(() => {
+    write_file("spec", "severity 2 scuff\npanel hd 6x4 Hood\nseverity 1 dent\n")
+    write_file("out", "HD:A1:1 HD:B2:2")
+    write_file("back", "HD:A1:2 hd:b02:1")
+    expect run_command("out back spec").stdout == """
+      HD:B2:1  Hood, dent (return sheet, line 1)
+        worse: B2 (was scuff)
+
+      New or worse: 1 of 2 return marks.
+
+      """
+  })
+}
+
 test "a sheet given as the specification is refused" with scenarios {
   with_tool(() => {
     expect run_command("spec out back")

@@ -80,3 +80,26 @@ test "a line that a flaw cuts short isn't blamed for the words that it lost" {
     == "line 1, column {at + 1}: the control character U+0001 isn't allowed"
   expect refusal("panel H:D \u{1}6x4 Hood").starts_with("line 1, column 8: a code can only")
 }
+
+// Text that's drawn from these pieces is often nearly a definition.
+table Piece | text: Str {
+  panel     | "panel "
+  severity  | "severity "
+  code      | "HD "
+  size      | "6x4 "
+  accented  | "é"
+  note      | "#"
+  control   | "\u{1}"
+  space     | " "
+  line_end  | "\n"
+}
+
+test "whatever is added below a line's mistake, the same one is reported" (
+  above: List<Piece>,
+  below: List<Piece>,
+) {
+  start = "panel RF 1x1 Roof\nseverity S scuff\n" + above.map(piece => piece.text).join("")
+  message = refusal(start)
+  if message == "accepted" { return }
+  expect refusal(start + "\n" + below.map(piece => piece.text).join("")) == message
+}

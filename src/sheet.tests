@@ -91,3 +91,13 @@ test "a flaw in a note is reported ahead of a later line's mistake" {
 test "a code that can't be read is refused for that, and isn't judged in part" {
   expect refusal("HD:G1:S\u{1}") == "line 1, column 8: the control character U+0001 isn't allowed"
 }
+
+// The claims only place a mistake in its word. A panel's code that's split in two is an unknown
+// panel, so those places are left to the table above.
+test "a stray character in a code is refused at its own column" {
+  code = "LFD:B2-C3:D"
+  at = each(0, 3, 4, 5, 6, 7, 8, 9, 10, 11)
+  stray = each("!", "é", "\u{200b}", "\u{1f697}", "\u{1}")
+  message = refusal("\u{feff}\tHD:A1:S\t{code[..at]}{stray}{code[at..]} é\r\n")
+  expect message.starts_with("line 1, column {10 + at}: ")
+}
