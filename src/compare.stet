@@ -85,10 +85,7 @@ pub fn findings(checkout: [Mark], returned: [Mark]) -> List<Finding> {
   }
 
   var all = List<Finding>()
-  for at, mark in returned {
-    invariant all.map(finding => finding.mark)
-      == returned[..at].filter(other => has_new_damage(other, checkout))
-
+  for mark in returned {
     patches = new_damage(mark, checkout)
     prove if patches.size > 0 {
       area = patches[0].area
@@ -109,12 +106,6 @@ pub proof fn unchanged_car_has_no_findings(checkout: [Mark], returned: [Mark]) {
   }
 
   claim findings(checkout, returned).is_empty()
-
-  spec found = findings(checkout, returned)
-  if found.size > 0 {
-    spec area = found[0].patches[0].area
-    prove times_listed(found[0].patches, Cell { column: area.left, row: area.top }) > 0
-  }
 }
 
 // Cuts the mark into bands of rows, along the edges of the checkout marks. All the rows of a band

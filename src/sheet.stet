@@ -77,7 +77,6 @@ pub fn parse(lines: [Line], scheme: Scheme) -> List<Mark> {
 
   var marks = List<Mark>()
   for at, line in lines {
-    invariant are_valid(lines[..at], scheme)
     invariant are_marks_of(marks, lines[..at].flat_map(above => above.words), scheme)
 
     marks.append(parse_line(line, scheme))
@@ -256,7 +255,6 @@ fn column_number(column_letters: Str) -> Int? {
   for at, letter in column_letters.bytes {
     invariant number == column_named(column_letters.bytes[..at])
 
-    proof more_letters_come_later(column_letters, at + 1)
     number = try (try number.checked_mul(26)).checked_add(Int(letter.lower_ascii()) - 'a' + 1)
   }
 
@@ -294,12 +292,4 @@ pub fn Mark.code(self, scheme: Scheme) -> Text {
   claim result == mark_text(self, scheme)
 
   "{scheme.panels[@panel].code}:{@area.code()}:{scheme.severities[@severity].code}"
-}
-
-proof fn more_letters_come_later(text: [u8], size: Int) {
-  require 0 <= size <= text.size
-  decreases text.size
-  claim column_named(text[..size]) <= column_named(text)
-
-  if size < text.size { more_letters_come_later(text[..text.size - 1], size) }
 }

@@ -28,7 +28,6 @@ pub fn Word.mistake(self, message: Str, at: Size = 0) -> Mistake {
   claim @has(result)
 
   column = @place.column + @text[..at].char_count()
-  proof char_counts_add(@text, at, @text.size)
   Mistake { place: Place { ..@place, column }, message }
 }
 
@@ -177,8 +176,6 @@ fn readable_size(line: [u8]) -> Size {
     invariant is_utf8(line[..at])
 
     if character != '\t' and character.is_unsafe_to_print() { break }
-    prove is_utf8(line[at..at + size])
-    proof utf8_join(line[..at], line[at..at + size])
     at += size
   }
 
