@@ -47,12 +47,14 @@ pub fn write(checkout: [Mark], returned: [Mark], scheme: Scheme) -> Text {
 
   findings = compare.findings(checkout, returned)
   var report = ""
-  for finding in findings { report.add("{entry(finding, scheme)}\n") }
-  report.add(summary(findings.size, returned.size))
+  for at, finding in findings {
+    // The proof finds this by itself, but only after a long search.
+    invariant report == findings[..at].flat_map(done => entry(done, scheme).bytes + "\n")
 
-  // A sheet that was never filled in looks like a clean car, so the clerk is told.
-  if checkout.is_empty() { report.add("The checkout sheet has no marks.\n") }
-  if returned.is_empty() { report.add("The return sheet has no marks.\n") }
+    report.add("{entry(finding, scheme)}\n")
+  }
+
+  report.add(ending(findings.size, checkout.size, returned.size))
   report
 }
 
@@ -103,6 +105,17 @@ fn group_line(group: [Patch], scheme: Scheme) -> Text {
     none => "  new:   {cells}\n"
     some(was) => "  worse: {cells} (was {scheme.severities[was].name})\n"
   }
+}
+
+fn ending(reported: Int, checkout: Int, returned: Int) -> Text {
+  claim result == ending_text(reported, checkout, returned)
+
+  var text = summary(reported, returned)
+
+  // A sheet that was never filled in looks like a clean car, so the clerk is told.
+  if checkout == 0 { text.add("The checkout sheet has no marks.\n") }
+  if returned == 0 { text.add("The return sheet has no marks.\n") }
+  text
 }
 
 fn summary(reported: Int, returned: Int) -> Text {
