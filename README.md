@@ -74,18 +74,46 @@ standard error:
 | 3 | The report couldn't be written. |
 
 ## What's proved and what's tested
-Proved, for any marks on grids of any size:
+The proofs follow a run from the bytes of the three files to the printed report, for files and grids
+of any size. Proved:
 
-- The comparison finds a return mark exactly when it has a cell that checkout didn't cover at an
-  equal or greater severity. It lists each such cell once for that mark, and no other cell.
-- Each listed cell comes with the worst severity that it had at checkout, or none if it was clean.
-- A car that comes back with only the marks that it left with has no new damage.
-- Every word found on a sheet becomes a mark, or else the sheet is refused. Every mark has a known
-  panel and severity, and lies on its panel's grid.
-- No report is printed until both sheets have been accepted.
+- **Words.** On a line with no forbidden character (a control character or bad UTF-8), everything
+  but the spaces, tabs and note ends up in a word. Each word is whole, and has its true line and
+  column. A line's first forbidden character is found at its true column, even in a note. No file
+  makes this step crash or hang.
+- **The specification.** It's accepted exactly when every line is valid, and it has a panel and a
+  severity. Each panel has the code, grid and name that were written, and each severity its code and
+  name, with its place in the file as its rank. No two panels share a code, nor two severities.
+- **Sheets.** A sheet is accepted exactly when it has no forbidden character, and every word is a
+  code with a known panel and severity that lies on that panel's grid. Each word becomes one mark,
+  in order, with the panel, cells and severity that were written.
+- **Mistakes.** A sheet is refused in its first bad word or at its first forbidden character,
+  whichever comes first. A specification with a bad line is refused on the first such line.
+- **The comparison.** It finds a return mark exactly when it has a cell that checkout didn't cover
+  at an equal or greater severity, and keeps the return sheet's order. It lists each such cell once
+  for that mark, and no other cell, with the worst severity that it had at checkout, or none if it
+  was clean. A car that comes back with only the marks that it left with has no new damage.
+- **The report.** It has an entry for each finding, in order, and then the true counts. An entry has
+  each of the finding's cells once, as `new`, or as `worse` with the name of what it was. Each code
+  and range in it reads back as the same cells.
+- **The run.** Each file is used in its own role, and no report is printed until both sheets have
+  been accepted. With a valid command line, the exit code is 0 exactly when the comparison ran to
+  its end, and then standard output got the whole report and nothing else.
 
-Only tested: finding the words and notes in a file, reading the specification, that a valid code is
-accepted and read as what it says, the line and column of a mistake, that each sheet reaches the
-comparison in its own role, and turning the comparison's result into the report's text. The tests
-compare whole reports with a cell-by-cell model on generated sheets, and try damaged files,
-thousands of marks and the largest grid.
+Where the proofs stop:
+
+- Past the splitting into words, they're about runs that don't crash or hang. Indexes and arithmetic
+  there are checked at run time, and tests try damaged files, thousands of marks and the largest
+  grid. Nothing is proved about time or memory.
+- They trust Stet's library to read the command line and the files, and to print.
+
+Only tested:
+
+- That the operands are taken in the order checkout, return, specification, and that the files are
+  checked in the order specification, checkout, return.
+- Which character of a bad word is blamed, and which word of a bad line in the specification.
+- The wording of a mistake, and its way to standard error with the file's name, line and column.
+- Which of the exit codes 1, 2 and 3 a failure gets.
+- The report's layout: codes in capitals, how cells are joined into ranges, and the order of an
+  entry's lines and ranges. The tests compare whole reports with a cell-by-cell model on generated
+  sheets.
