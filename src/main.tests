@@ -58,6 +58,20 @@ test "a bad cell on line 1 is reported ahead of a bad character on line 3" with 
   })
 }
 
+test "a stray character is blamed, and not the half of a part that comes before it" with scenarios {
+  (code, column, message) = each(
+    ("L\u{200b}FD:A1:DENT", 2, "expected ':' after the panel, but found U+200B"),
+    ("LFD:A0\u{200b}1:DENT", 7, "expected ':' and a severity, but found U+200B"),
+    ("LFD:A10-B1O:DENT", 11, "expected ':' and a severity, but found 'O'"),
+    ("LFD:A1:DE\u{ad}NT", 10, "expected a space after the severity, but found U+00AD"),
+  )
+  with_tool(() => {
+    write_file("spec", "panel LFD 4x12 Left front door\nseverity DENT dent\n")
+    write_file("out", code)
+    expect run_command("out back spec") == stopped(1, "out: line 1, column {column}: {message}")
+  })
+}
+
 test "the files are checked in the order specification, checkout, return" with scenarios {
   with_tool(() => {
     write_file("bad1", "\n\n?")
