@@ -6,6 +6,7 @@ const company = """
   panel WIDE 9223372036854775807x9223372036854775807 The largest grid
   severity S scratch
   severity D dent
+  severity HOLE hole
   """
 
 fn read(sheet: [u8]) -> List<Mark> { parse(source.lines(sheet), schemes.parse(company)) }
@@ -38,7 +39,7 @@ test "a malformed code is refused at the character that's wrong" {
     ("HD:A1–B2:S", 6, "expected ':' and a severity, but found U+2013"),
     ("HD:A1-B2-C3:S", 9, "expected ':' and a severity, but found '-'"),
     ("HD:A1:", 7, "expected a severity, but the code ends"),
-    ("HD:A1:X", 7, "there's no severity X on the scale, which has S, D"),
+    ("HD:A1:X", 7, "there's no severity X on the scale, which has S, D, HOLE"),
     ("HD:A1:S#2", 8, "expected a space after the severity, but found '#'"),
     ("HD:A1:S\u{a0}HD:A2:S", 8, "expected a space after the severity, but found U+00A0"),
     ("HD:B2-A3:S", 4, "the range B2-A3 has to run from its top left to its bottom right"),
@@ -92,12 +93,31 @@ test "a code that can't be read is refused for that, and isn't judged in part" {
   expect refusal("HD:G1:S\u{1}") == "line 1, column 8: the control character U+0001 isn't allowed"
 }
 
-// The claims only place a mistake in its word. A panel's code that's split in two is an unknown
-// panel, so those places are left to the table above.
+// The claims only place a mistake in its word, so this test and the next say where in it.
 test "a stray character in a code is refused at its own column" {
   code = "LFD:B2-C3:D"
-  at = each(0, 3, 4, 5, 6, 7, 8, 9, 10, 11)
+  at = each(0..=code.size)
   stray = each("!", "é", "\u{200b}", "\u{1f697}", "\u{1}")
   message = refusal("\u{feff}\tHD:A1:S\t{code[..at]}{stray}{code[at..]} é\r\n")
   expect message.starts_with("line 1, column {10 + at}: ")
+}
+
+// Every part of these codes can be split, and half of it would often be a mistake of its own.
+test "a valid code with a stray character anywhere in it is refused for that character" (
+  area: Area,
+  stray: Char,
+  has_leading_zeros: Bool,
+) {
+  if stray is 'A'..='Z' | 'a'..='z' | '0'..='9' | '_' | '-' | ':' | ' ' | '\t' | '\n' { return }
+  zeros = if has_leading_zeros { "00" } else { "" }
+  (left, right) = (Cell { column: area.left, row: 1 }, Cell { column: area.right, row: 1 })
+  first = "{left.code().trim_suffix("1")}{zeros}{area.top}"
+  last = "{right.code().trim_suffix("1")}{zeros}{area.bottom}"
+  code = "WIDE:{first}-{last}:HOLE"
+  expect refusal(code) == "accepted"
+  for at in 1..=code.size {
+    message = refusal("{code[..at]}{stray}{code[at..]} HD:A1:S")
+    expect message.starts_with("line 1, column {at + 1}: ")
+    expect message.contains(source.describe(stray))
+  }
 }
