@@ -24,6 +24,8 @@
 - Only the first mistake is reported. The files are checked in the order specification, checkout,
   return, and each from its top, a word at a time. A word with a control character, or a byte that
   isn't UTF-8, can't be read, so it's refused at that character whatever else is wrong with it.
+- A panel, a cell or a severity on a sheet is judged only if it's whole. If it runs into a character
+  that can't follow it, that character is blamed, as the letter O is in `HD:A10-B1O:2`.
 - These count as control characters too: Unicode's line and paragraph separators, its marks that
   change the direction of text, and the private characters U+10FE80 to U+10FEFF.
 - A row number may have leading zeros, so B02 is B2. The report writes codes in capitals, without

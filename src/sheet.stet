@@ -98,6 +98,9 @@ fn parse_line(line: Line, scheme: Scheme) -> List<Mark> {
 
 const letters = ascii_set_where(c => c is 'A'..='Z' | 'a'..='z')
 const digits = ascii_set("0123456789")
+const panel_ends = ascii_set(":")
+const cell_ends = ascii_set(":-")
+const severity_ends = ascii_set("")
 
 fn parse_mark(word: Word, scheme: Scheme) -> Mark {
   claim if succeeds { mark_named(word, scheme) == result }
@@ -109,7 +112,6 @@ fn parse_mark(word: Word, scheme: Scheme) -> Mark {
   area = read_area(edit scanner, word, scheme.panels[panel])
   if not scanner.eat(":") { fail unexpected(scanner, word, "':' and a severity") }
   severity = read_severity(edit scanner, word, scheme)
-  if not scanner.is_at_end() { fail unexpected(scanner, word, "a space after the severity") }
   Mark { panel, area, severity, line: word.place.line }
 }
 
@@ -145,16 +147,17 @@ fn read_panel(edit scanner: Scanner, word: Word, scheme: Scheme) -> Size {
     fail unexpected(scanner, word, "a code, as in PANEL:CELLS:SEVERITY")
   }
 
+  refuse_stray(scanner, word, panel_ends, "':' after the panel")
   scheme.find_panel(code) else fail word.mistake("there's no panel {code} in the specification")
 }
 
 fn read_severity(edit scanner: Scanner, word: Word, scheme: Scheme) -> Size {
-  claim if succeeds and scanner.rest.size == 0 {
+  claim if succeeds {
     scheme.severities.find_where(one => one.code.equals_no_case_ascii((old scanner).rest)) == result
   }
 
   claim if scheme.severities.any(one => one.code.equals_no_case_ascii((old scanner).rest)) {
-    succeeds and scanner.rest.size == 0
+    succeeds
   }
 
   claim if fails mistake { word.has(mistake) }
@@ -162,6 +165,7 @@ fn read_severity(edit scanner: Scanner, word: Word, scheme: Scheme) -> Size {
   at = scanner.offset()
   code = scanner.eat_while(code_characters)
   if code.is_empty() { fail unexpected(scanner, word, "a severity") }
+  refuse_stray(scanner, word, severity_ends, "a space after the severity")
   scheme.find_severity(code) else {
     scale = scheme.severities.map(severity => severity.code).join(", ")
     fail word.mistake("there's no severity {code} on the scale, which has {scale}", at)
@@ -231,6 +235,7 @@ fn read_cell(edit scanner: Scanner, word: Word, panel: Panel) -> Cell {
   if column_letters.is_empty() { fail unexpected(scanner, word, "a cell, as in B2") }
   row_digits = scanner.eat_while(digits)
   if row_digits.is_empty() { fail unexpected(scanner, word, "a row number") }
+  refuse_stray(scanner, word, cell_ends, "':' and a severity")
 
   // A number that's too large to read is too large for any grid.
   if column_number(column_letters) is some(column)
@@ -259,6 +264,14 @@ fn column_number(column_letters: Str) -> Int? {
   }
 
   number
+}
+
+// Fails unless the part that was just read ends at a separator or at the word's end. Otherwise it
+// may be only half of what was written, and judging it would blame a mistake that nobody made.
+fn refuse_stray(scanner: Scanner, word: Word, separators: AsciiSet, expected: Str) {
+  if scanner.peek_byte() is some(next) and not separators.has(next) {
+    fail unexpected(scanner, word, expected)
+  }
 }
 
 fn unexpected(scanner: Scanner, word: Word, expected: Str) -> Mistake {
