@@ -98,7 +98,8 @@ of any size. Proved:
   and range in it reads back as the same cells.
 - **The run.** Each file is used in its own role, and no report is printed until both sheets have
   been accepted. With a valid command line, the exit code is 0 exactly when the comparison ran to
-  its end, and then standard output got the whole report and nothing else.
+  its end, and then standard output got the whole report and nothing else. It stops early only if a
+  file can't be read or has a mistake, or the report can't be written.
 
 Where the proofs stop:
 

@@ -29,6 +29,11 @@ fn read_file(file: cli.File) -> List<u8> {
     any io.read(path, _) returned contents { path == file.path() and result == contents }
   }
 
+  // No file is refused for its size.
+  claim if fails {
+    any io.read(path, max_bytes) failed _ { path == file.path() and max_bytes == system.no_limit }
+  }
+
   io.read(file.path()) catch e { fail Failure.read_failed(e.unquoted()) }
 }
 
@@ -39,6 +44,11 @@ fn malformed(file: cli.File, mistake: Mistake) -> Failure {
 fn read_scheme(file: cli.File) -> Scheme {
   claim if succeeds {
     any read_file(opened) returned contents { opened == file and result == scheme.parse(contents) }
+  }
+
+  claim if fails {
+    read_file(file) failed _
+      or any read_file(opened) returned contents { opened == file and scheme.parse(contents) fails }
   }
 
   contents = read_file(file)
@@ -52,12 +62,19 @@ fn read_sheet(file: cli.File, company: Scheme) -> List<Mark> {
     }
   }
 
+  claim if fails {
+    read_file(file) failed _ or any read_file(opened) returned contents {
+      opened == file and sheet.parse(source.lines(contents), company) fails
+    }
+  }
+
   contents = read_file(file)
   sheet.parse(source.lines(contents), company) catch mistake { fail malformed(file, mistake) }
 }
 
 fn print_report(text: Str) {
   claim if succeeds { io.printed() == text.bytes }
+  claim if fails { io.with_stdout failed _ }
 
   io.with_stdout(add => add(text)) catch e {
     fail Failure.write_failed("the report is incomplete: {e.text()}")
@@ -88,6 +105,15 @@ fn run(options: Options) {
     }
   }
 
+  // It stops only for a file that can't be read or has a mistake, or a report that can't be
+  // written.
+  claim if fails {
+    read_scheme(options.specification) failed _
+      or read_sheet(file: options.checkout) failed _
+      or read_sheet(file: options.returned) failed _
+      or print_report failed _
+  }
+
   company = read_scheme(options.specification)
   checkout = read_sheet(options.checkout, company)
   returned = read_sheet(options.returned, company)
@@ -107,7 +133,8 @@ fn main() -> u8 {
     any cli.read<Options>(_, _, _, _, _) returned named { given == named }
   }
 
-  // A valid command line ends with 0 exactly when the comparison ran to its end.
+  // A valid command line is always run, and ends with 0 exactly when the comparison ran to its end.
+  claim not cli.read<Options>(_, _, _, _, _) returned _ or run called
   claim if cli.read<Options>(_, _, _, _, _) returned _ { (result == 0) == run returned _ }
 
   options = cli.read<Options>("newdamage") catch e { return cli.report(e) }
