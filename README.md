@@ -72,6 +72,7 @@ standard error:
 | 1 | A file has a mistake in it. |
 | 2 | The command line is wrong, or a file can't be read. |
 | 3 | The report couldn't be written. |
+| 141 | The report was piped to a program that stopped reading. |
 
 ## What's proved and what's tested
 The proofs follow a run from the bytes of the three files to the printed report, for files and grids
@@ -104,8 +105,10 @@ of any size. Proved:
 Where the proofs stop:
 
 - Past the splitting into words, they're about runs that don't crash or hang. Indexes and arithmetic
-  there are checked at run time, and tests try damaged files, thousands of marks and the largest
-  grid. Nothing is proved about time or memory.
+  there are checked at run time, and tests try damaged files, thousands of one-cell marks and a few
+  marks on the largest grid.
+- Nothing is proved about time or memory. Thousands of overlapping marks on one fine grid take
+  minutes.
 - They trust Stet's library to read the command line and the files, and to print.
 
 Only tested:
@@ -114,7 +117,7 @@ Only tested:
   checked in the order specification, checkout, return.
 - Which character of a bad word is blamed, and which word of a bad line in the specification.
 - The wording of a mistake, and its way to standard error with the file's name, line and column.
-- Which of the exit codes 1, 2 and 3 a failure gets.
+- Which exit code a failure gets.
 - The report's layout: codes in capitals, how cells are joined into ranges, and the order of an
   entry's lines and ranges. The tests compare whole reports with a cell-by-cell model on generated
   sheets.

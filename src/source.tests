@@ -13,6 +13,10 @@ test "words are separated by spaces, tabs and lines" {
 
 test "a file from Windows reads the same" { expect split("\u{feff}a\r\nb\r\n") == "a@1:1 b@2:1" }
 
+test "a CR at the very end of a file ends its last line" {
+  expect split("a\r\nb\r") == "a@1:1 b@2:1"
+}
+
 test "a note starts only where a word could" {
   expect split("# a\nb #c d\ne") == "b@2:1 e@3:1"
   expect split("a#b c") == "a#b@1:1 c@1:5"
