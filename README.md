@@ -51,6 +51,11 @@ A sheet is any number of damage codes, separated by spaces, tabs or line breaks.
 A range runs from its top left cell to its bottom right one, and a code has no spaces in it. For
 damage that isn't a rectangle, write several codes.
 
+**Swapped or cut-off sheets go unnoticed,** since a sheet has no heading and no closing word. With
+the sheets swapped, new damage is missed, and damage that was only noted at checkout counts as new.
+If the checkout sheet is cut off after a whole code, the old damage that it lost counts as new. If
+the return sheet is, the damage that it lost is missed. Check the files before you bill anyone.
+
 ## The report
 A return mark is left out only if every one of its cells was covered at checkout, on the same panel,
 at an equal or greater severity. Several checkout marks can give that cover together. The other
