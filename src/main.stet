@@ -10,7 +10,7 @@ import ./sheet { Mark }
 import ./source { Mistake }
 
 // Prints the marks on a rental car's return sheet that are new or worse since checkout. A mark is
-// written PANEL:CELLS:SEVERITY, as in LFD:B2:S or HD:A1-C2:D.
+// written PANEL:CELLS:SEVERITY, as in LFD:B2:1 or HD:A1-C2:3.
 data Options {
   checkout: cli.File,       // the sheet from checkout
   returned: cli.File,       // the sheet from return

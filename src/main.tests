@@ -120,6 +120,16 @@ test "the command line needs three files" with scenarios {
   })
 }
 
+test "the codes in the help are valid for the example company" with scenarios {
+  with_tool(() => {
+    help = run_command("--help").stdout
+    codes = help.words().filter(word => word.count(":") == 2 and not word.starts_with("PANEL:"))
+    expect codes.size == 2
+    write_file("back", codes.map(code => code.trim_chars(".")).join(" "))
+    expect run_command("out back spec").exit_code == 0
+  })
+}
+
 test "a reader that goes away ends the tool with 141" with scenarios {
   with_tool(() => {
     process = start_command("out back spec")
