@@ -24,7 +24,7 @@ pub spec fn has_new_damage(mark: Mark, checkout: [Mark]) -> Bool {
   any cell: Cell { is_new_damage(mark, cell, checkout) }
 }
 
-spec fn is_worst_at(was: Size?, panel: Size, cell: Cell, marks: [Mark]) -> Bool {
+pub spec fn is_worst_at(was: Size?, panel: Size, cell: Cell, marks: [Mark]) -> Bool {
   if was is some(severity) {
     (any mark in marks { is_on(mark, panel, cell) and mark.severity == severity })
       and every mark in marks {
@@ -173,7 +173,7 @@ fn new_damage_in_band(mark: Mark, rows: Span, checkout: [Mark]) -> List<Patch> {
   patches
 }
 
-fn worst_at(panel: Size, cell: Cell, marks: [Mark]) -> Size? {
+pub fn worst_at(panel: Size, cell: Cell, marks: [Mark]) -> Size? {
   claim is_worst_at(result, panel, cell, marks)
 
   var worst: Size? = none

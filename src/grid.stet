@@ -37,6 +37,8 @@ pub data Span { first: Coordinate, last: Coordinate } where first <= last
 
 pub fn Span.has(self, at: Int) -> Bool { @first <= at <= @last }
 
+pub fn Span.size(self) -> Coordinate { @last - @first + 1 }
+
 pub fn Area.columns(self) -> Span { Span { first: @left, last: @right } }
 
 pub fn Area.rows(self) -> Span { Span { first: @top, last: @bottom } }
