@@ -8,6 +8,9 @@ import ./sheet { Mark }
 // A cell's worst severity at checkout and at return, or none where no mark has it.
 pub data History { was: Size?, now: Size? }
 
+// These are the cells that the report lists.
+pub fn History.is_new_or_worse(self) -> Bool { level(@now) > level(@was) }
+
 // How many cells have one history. The largest grid has more than an Int can count.
 pub data Group { history: History, cells: Nat }
 
