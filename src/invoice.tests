@@ -1,0 +1,46 @@
+import ./money { Amount }
+import ./prices
+import ./scheme as schemes
+import ./sheet { Mark }
+import ./source
+
+const company = schemes.parse("""
+  panel HD 60x40 Hood
+  panel LFD 4x3 Left front door
+  panel RB 6x2 Rear bumper
+  severity 1 scuff
+  severity 2 scratch
+  severity 3 dent
+  """)
+
+fn marks(codes: Str) -> List<Mark> { sheet.parse(source.lines(codes), company) }
+
+fn invoice(checkout: Str, returned: Str, excess: Amount? = none) -> Text {
+  rates = prices.parse(source.lines("LFD 12.50 25 60 max 175\n* 10 20 45.05"), company)
+  write(bill.work_out(marks(checkout), marks(returned), company, rates, excess), company)
+}
+
+test "a bill with every kind of line" {
+  expect invoice("LFD:B2:2", "RB:D1:1 LFD:B2-C3:3", Amount.read("100")) == """
+    Charges
+    LFD  Left front door
+      dent, new: 3 x 60.00 = 180.00
+      dent, was scratch: 1 x 35.00 = 35.00
+      limited to 150.00
+    RB  Rear bumper
+      scuff, new: 1 x 10.00 = 10.00
+    Total: 160.00
+    Limited to the excess: 100.00
+    To pay: 100.00
+
+    """
+}
+
+test "large numbers have no separators" {
+  expect invoice("", "HD:A1-BH40:1")
+    == "Charges\nHD  Hood\n  scuff, new: 2400 x 10.00 = 24000.00\nTotal: 24000.00\nTo pay: 24000.00\n"
+}
+
+test "a bill for nothing keeps its heading and its closing lines" {
+  expect invoice("HD:A1:2", "HD:A1:1", Amount.zero()) == "Charges\nTotal: 0.00\nTo pay: 0.00\n"
+}
