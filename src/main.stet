@@ -1,9 +1,14 @@
-// newdamage CHECKOUT RETURN SPEC
+// newdamage [--prices FILE [--excess AMOUNT]] CHECKOUT RETURN SPEC
 //
-// Reads the three files and prints the report. Only this module reaches outside the program.
+// Reads the files and prints the report, and the bill if there's a price list. Only this module
+// reaches outside the program.
 import cli
 import io
 import system
+import ./bill
+import ./invoice
+import ./money { Amount }
+import ./prices { Rates }
 import ./report
 import ./scheme { Scheme }
 import ./sheet { Mark }
@@ -15,10 +20,16 @@ data Options {
   checkout: cli.File,       // the sheet from checkout
   returned: cli.File,       // the sheet from return
   specification: cli.File,  // the company's panels, grid sizes and severity scale
-}
+  prices: cli.File?,        // the price list, to print the customer's bill too
+  excess: Amount?,          // the most that this customer pays
+} where excess is none or prices is not none, "--excess needs --prices"
 
 Options is cli.Cli {
-  checkout as "CHECKOUT", returned as "RETURN", specification as "SPEC"
+  checkout as "CHECKOUT",
+  returned as "RETURN",
+  specification as "SPEC",
+  prices as "--prices FILE",
+  excess as "--excess AMOUNT"
 }
 
 // The ways that a run can fail. Each one holds the message for the user.
@@ -55,6 +66,23 @@ fn read_scheme(file: cli.File) -> Scheme {
   scheme.parse(contents) catch mistake { fail malformed(file, mistake) }
 }
 
+fn read_prices(file: cli.File, company: Scheme) -> List<Rates> {
+  claim if succeeds {
+    any read_file(opened) returned contents {
+      opened == file and result == prices.parse(source.lines(contents), company)
+    }
+  }
+
+  claim if fails {
+    read_file(file) failed _ or any read_file(opened) returned contents {
+      opened == file and prices.parse(source.lines(contents), company) fails
+    }
+  }
+
+  contents = read_file(file)
+  prices.parse(source.lines(contents), company) catch mistake { fail malformed(file, mistake) }
+}
+
 fn read_sheet(file: cli.File, company: Scheme) -> List<Mark> {
   claim if succeeds {
     any read_file(opened) returned contents {
@@ -87,9 +115,14 @@ fn run(options: Options) {
     read_sheet(file: options.checkout) returned _ and read_sheet(file: options.returned) returned _
   }
 
+  claim before io.with_stdout(_) {
+    if options.prices is some(list) { read_prices(file: list) returned _ }
+  }
+
   claim never uses Stdout except [io.with_stdout]
 
-  // What's printed is the whole report, with each file in its own role.
+  // What's printed is the whole report, and the whole bill if there's a price list, with each file
+  // in its own role.
   claim if succeeds {
     any read_scheme(spec_file) returned rules {
       any read_sheet(out_file, out_rules) returned marks_out {
@@ -99,7 +132,21 @@ fn run(options: Options) {
             and back_file == options.returned
             and out_rules == rules
             and back_rules == rules
-            and io.printed() == report.write(marks_out, marks_back, rules).bytes
+            and if options.prices is some(list) {
+              any read_prices(list_file, list_rules) returned listed {
+                list_file == list
+                  and list_rules == rules
+                  and io.printed()
+                    == report.write(marks_out, marks_back, rules).bytes
+                      + "\n"
+                      + invoice.write(
+                        bill.work_out(marks_out, marks_back, rules, listed, options.excess),
+                        rules,
+                      ).bytes
+              }
+            } else {
+              io.printed() == report.write(marks_out, marks_back, rules).bytes
+            }
         }
       }
     }
@@ -109,15 +156,23 @@ fn run(options: Options) {
   // written.
   claim if fails {
     read_scheme(options.specification) failed _
+      or (options.prices is some(list) and read_prices(file: list) failed _)
       or read_sheet(file: options.checkout) failed _
       or read_sheet(file: options.returned) failed _
       or print_report failed _
   }
 
   company = read_scheme(options.specification)
+  price_list = if options.prices is some(file) { read_prices(file, company) } else { none }
   checkout = read_sheet(options.checkout, company)
   returned = read_sheet(options.returned, company)
-  print_report(report.write(checkout, returned, company))
+  var text = report.write(checkout, returned, company)
+  if price_list is some(rates) {
+    due = bill.work_out(checkout, returned, company, rates, options.excess)
+    text.add("\n{invoice.write(due, company)}")
+  }
+
+  print_report(text)
 }
 
 // Prints the message on standard error, with any control characters escaped, and returns the code.

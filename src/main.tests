@@ -4,6 +4,7 @@ import server/scenarios { CommandResult, run_command, start_command, write_file 
 const company: [u8] = embed "../examples/company.txt"
 const checkout: [u8] = embed "../examples/checkout.txt"
 const returned: [u8] = embed "../examples/return.txt"
+const example_prices: [u8] = embed "../examples/prices.txt"
 
 // Runs a test's commands on a machine that starts with the example files.
 fn with_tool(scene: fn()) {
@@ -11,6 +12,7 @@ fn with_tool(scene: fn()) {
     write_file("spec", company)
     write_file("out", checkout)
     write_file("back", returned)
+    write_file("prices", example_prices)
     scene()
   })
 }
@@ -135,6 +137,218 @@ test "a reader that goes away ends the tool with 141" with scenarios {
     process = start_command("out back spec")
     process.close_output()
     expect process.wait_for_exit(1m) == 141
+  })
+}
+
+const small_company = """
+  panel HD 6x4 Hood
+  panel LFD 4x3 Left front door
+  panel RB 6x2 Rear bumper
+  severity 1 scuff
+  severity 2 scratch
+  severity 3 dent
+  """
+
+const small_prices =
+  "# a cell's price: scuff, scratch, dent\nlfd 12.50 25 60 max 400\n* 10 20 45.05\n"
+
+fn run_priced(
+  before: Str,
+  after: Str,
+  list: Str = small_prices,
+  options: Str = "",
+) -> CommandResult {
+  write_file("spec", small_company)
+  write_file("prices", list)
+  write_file("out", before)
+  write_file("back", after)
+  run_command("--prices prices {options} out back spec")
+}
+
+test "new and worse cells are priced, in the specification's order" with scenarios {
+  expected = """
+    RB:A1-D1:1  Rear bumper, scuff (return sheet, line 1)
+      new:   D1
+
+    LFD:B2-C3:3  Left front door, dent (return sheet, line 2)
+      new:   C2, B3-C3
+      worse: B2 (was scratch)
+
+    New or worse: 2 of 2 return marks.
+
+    Charges
+    LFD  Left front door
+      dent, new: 3 x 60.00 = 180.00
+      dent, was scratch: 1 x 35.00 = 35.00
+    RB  Rear bumper
+      scuff, new: 1 x 10.00 = 10.00
+    Total: 225.00
+    To pay: 225.00
+
+    """
+  with_tool(() => {
+    outcome = run_priced("LFD:B2:2 RB:A1-C1:1\n", "RB:A1-D1:1\nLFD:B2-C3:3\n")
+    expect outcome == CommandResult { stdout: expected }
+  })
+}
+
+test "a cell that several marks list is charged once" with scenarios {
+  expected = """
+    HD:A1-D1:2  Hood, scratch (return sheet, line 1)
+      new:   C1-D1
+      worse: A1 (was scuff)
+
+    HD:B1-C1:3  Hood, dent (return sheet, line 2)
+      new:   C1
+      worse: B1 (was scratch)
+
+    HD:B1-C1:3  Hood, dent (return sheet, line 3)
+      new:   C1
+      worse: B1 (was scratch)
+
+    New or worse: 3 of 3 return marks.
+
+    Charges
+    HD  Hood
+      scratch, new: 1 x 20.00 = 20.00
+      scratch, was scuff: 1 x 10.00 = 10.00
+      dent, new: 1 x 45.05 = 45.05
+      dent, was scratch: 1 x 25.05 = 25.05
+    Total: 100.10
+    To pay: 100.10
+
+    """
+  with_tool(() => {
+    outcome = run_priced(
+      "HD:A1:1 HD:B1:2\n",
+      "HD:A1-D1:2\nHD:B1-C1:3\nHD:B1-C1:3\n",
+      options: "--excess 100.10",
+    )
+    expect outcome == CommandResult { stdout: expected }
+  })
+}
+
+test "a panel's max and the excess both limit the bill" with scenarios {
+  expected = """
+    LFD:A2-D2:3  Left front door, dent (return sheet, line 1)
+      new:   A2-D2
+
+    HD:A1:3  Hood, dent (return sheet, line 1)
+      new:   A1
+
+    New or worse: 2 of 2 return marks.
+
+    Charges
+    HD  Hood
+      dent, new: 1 x 45.05 = 45.05
+    LFD  Left front door
+      dent, new: 4 x 60.00 = 240.00
+      limited to 160.00
+    Total: 205.05
+    Limited to the excess: 200.00
+    To pay: 200.00
+
+    """
+  with_tool(() => {
+    outcome =
+      run_priced("LFD:A1-D1:3 LFD:A1-B1:1\n", "LFD:A2-D2:3 HD:A1:3\n", options: "--excess 200")
+    expect outcome == CommandResult { stdout: expected }
+  })
+}
+
+test "a panel that costs nothing is still on the bill" with scenarios {
+  expected = """
+    LFD:A1-D3:3  Left front door, dent (return sheet, line 1)
+      new:   A3-D3
+
+    RB:A1:2  Rear bumper, scratch (return sheet, line 1)
+      worse: A1 (was scuff)
+
+    HD:A1-B1:2  Hood, scratch (return sheet, line 1)
+      new:   A1-B1
+
+    New or worse: 3 of 3 return marks.
+
+    Charges
+    HD  Hood
+      scratch, new: 2 x 20.00 = 40.00
+    LFD  Left front door
+      dent, new: 4 x 60.00 = 240.00
+      limited to 0.00
+    RB  Rear bumper
+      scratch, was scuff: 1 x 0.00 = 0.00
+    Total: 40.00
+    To pay: 40.00
+
+    """
+  with_tool(() => {
+    outcome = run_priced(
+      "LFD:A1-D2:3 RB:A1:1\n",
+      "LFD:A1-D3:3 RB:A1:2 HD:A1-B1:2\n",
+      list: "LFD 12.50 25 60 max 400\n* 20 20 45 MAX 40\n",
+    )
+    expect outcome == CommandResult { stdout: expected }
+  })
+}
+
+test "a car with no new damage gets a bill for nothing" with scenarios {
+  expected = """
+    No new damage.
+
+    Charges
+    Total: 0.00
+    To pay: 0.00
+
+    """
+  with_tool(() => {
+    outcome = run_priced("HD:A1-B2:2 HD:C1-C2:3\n", "HD:B1-C2:2\n", options: "--excess 500")
+    expect outcome == CommandResult { stdout: expected }
+  })
+}
+
+test "a mistake in the price list stops the run, and nothing is printed" with scenarios {
+  (list, message) = each(
+    (
+      "* 10 20 45\nLFD 12.50 60 25\n",
+      "line 2, column 14: 25.00 is lower than the price before it, 60.00",
+    ),
+    ("* 10 20.5 45\n", "line 1, column 6: expected the price for scratch, as in 12 or 12.50"),
+    (
+      "HD 10 20 45\nRB 10 20 45\n",
+      "line 1, column 1: panel LFD has no prices, and there's no line for '*'",
+    ),
+  )
+  with_tool(() => {
+    expect run_priced("", "HD:A1:1\n", list) == stopped(1, "prices: {message}")
+  })
+}
+
+test "the price list is checked after the specification, and before the sheets" with scenarios {
+  with_tool(() => {
+    write_file("bad1", "\n\n?")
+    write_file("bad2", "\n?")
+    write_file("bad3", "?")
+    expect run_command("--prices bad2 bad3 bad3 bad1").stderr
+      .starts_with("newdamage: bad1: line 3,")
+    expect run_command("--prices bad2 bad3 bad3 spec").stderr
+      .starts_with("newdamage: bad2: line 2,")
+    expect run_command("--prices x bad3 bad3 spec") == stopped(2, "x: no such file or folder")
+    outcome = run_command("--prices prices out bad3 spec")
+    expect outcome.stderr.starts_with("newdamage: bad3: line 1,") and outcome.stdout == ""
+  })
+}
+
+test "an excess has to be an amount, and needs a price list" with scenarios {
+  (options, message) = each(
+    ("--excess 100", "--excess needs --prices"),
+    ("--prices prices --excess 1.5", "must be an amount"),
+    ("--prices prices --excess -5", "must be an amount"),
+    ("--prices prices --excess=", "must be an amount"),
+    ("--prices back --excess 1,000", "must be an amount"),
+  )
+  with_tool(() => {
+    outcome = run_command("{options} out back spec")
+    expect outcome.exit_code == 2 and outcome.stdout == "" and outcome.stderr.contains(message)
   })
 }
 
