@@ -468,6 +468,97 @@ test "the whole report matches the model" (before: List<ModelMark>, after: List<
   })
 }
 
+// Amounts are in steps of 55 cents, so that a sum often lands exactly on a limit.
+const model_step = 55
+
+type ModelRise = Int where 0 <= it <= 3
+type ModelLimit = Int where 0 <= it <= 40
+
+// Each severity costs its rise more than the one before it.
+data ModelRates { rises: [ModelRise; 4], max: ModelLimit? }
+
+fn ModelRates.cents(self, code: Int) -> Int { @rises[..code].sum() * model_step }
+
+fn ModelRates.line(self, panel: Str) -> Text {
+  amounts = [1, 2, 3, 4].map(code => model_amount(@cents(code))).join(" ")
+  most = if @max is some(steps) { "max {model_amount(steps * model_step)}" } else { "" }
+  "{panel} {amounts} {most}\n"
+}
+
+fn model_amount(cents: Int) -> Text { "{cents / 100}.{(cents % 100).zero_pad(2)}" }
+
+fn model_worst(marks: [ModelMark], panel: ModelPanel, column: Int, row: Int) -> Int {
+  here = marks.filter(mark => mark.panel == panel and mark.has(column, row))
+  here.map(mark => mark.severity.code).max() else 0
+}
+
+// Returns the panel's part of the bill, and what it comes to.
+fn model_panel_bill(
+  panel: ModelPanel,
+  before: [ModelMark],
+  after: [ModelMark],
+  rates: ModelRates,
+) -> (Text, Int) {
+  var listed = List<(Int, Int)>(), cost = 0, old_damage = 0
+  for row in 1..=3 {
+    for column in 1..=4 {
+      (was, now) = (model_worst(before, panel, column, row), model_worst(after, panel, column, row))
+      old_damage += rates.cents(was)
+      if after.any(
+        mark => mark.panel == panel and mark.has(column, row) and mark.severity.code > was
+      ) {
+        listed.push((now, was))
+        cost += rates.cents(now) - rates.cents(was)
+      }
+    }
+  }
+
+  if listed.is_empty() { return ("", 0) }
+  var text = "{panel.code}  {panel.title}\n"
+  for now in 1..=3 {
+    for was in 0..now {
+      count = listed.count(cell => cell == (now, was))
+      if count == 0 { continue }
+      state = if was == 0 { "new" } else { "was {ModelSeverity.all[was - 1].name}" }
+      price = rates.cents(now) - rates.cents(was)
+      text += "  {ModelSeverity.all[now - 1].name}, {state}: "
+      text += "{count} x {model_amount(price)} = {model_amount(count * price)}\n"
+    }
+  }
+
+  steps = rates.max else return (text, cost)
+  left = max(steps * model_step - old_damage, 0)
+  if left < cost { (text + "  limited to {model_amount(left)}\n", left) } else { (text, cost) }
+}
+
+test "the whole bill matches the model" (
+  before: List<ModelMark>,
+  after: List<ModelMark>,
+  own: ModelRates,
+  others: ModelRates,
+  excess: ModelLimit?,
+) with scenarios {
+  (left_text, left_cost) = model_panel_bill(:left, before, after, others)
+  (right_text, right_cost) = model_panel_bill(:right, before, after, own)
+  var due = left_cost + right_cost, option = ""
+  var expected = "Charges\n{left_text}{right_text}Total: {model_amount(due)}\n"
+  if excess is some(steps) {
+    most = steps * model_step
+    option = "--excess {model_amount(most)}"
+    if most < due { expected += "Limited to the excess: {model_amount(most)}\n" }
+    due = min(due, most)
+  }
+
+  expected += "To pay: {model_amount(due)}\n"
+  with_tool(() => {
+    write_file("prices", others.line("*") + own.line("RFD"))
+    write_file("out", before.map(mark => mark.code()).join(" "))
+    write_file("back", after.map(mark => mark.code()).join("\n"))
+    expect run_command("--prices prices {option} out back spec")
+      == CommandResult { stdout: "{model_report(before, after)}\n{expected}" }
+  })
+}
+
 // Changes one byte of one file, or cuts the file off there.
 test "a damaged file gives a report or a located mistake, and never both" (
   which: u8,
@@ -486,6 +577,25 @@ test "a damaged file gives a report or a located mistake, and never both" (
     } else {
       expect outcome.exit_code == 1 and outcome.stdout == ""
       expect outcome.stderr.contains(": line ") and outcome.stderr.contains(", column ")
+    }
+  })
+}
+
+test "a damaged price list gives a bill or a located mistake, and never both" (
+  position: u16,
+  new_byte: u8?,
+) with scenarios {
+  var damaged = copy example_prices
+  index = Int(position) % damaged.size
+  if new_byte is some(byte) { damaged[index] = byte } else { damaged.truncate(index) }
+  with_tool(() => {
+    write_file("prices", damaged)
+    outcome = run_command("--prices prices out back spec")
+    if outcome.exit_code == 0 {
+      expect outcome.stderr == "" and outcome.stdout.contains("\nTo pay: ")
+    } else {
+      expect outcome.exit_code == 1 and outcome.stdout == ""
+      expect outcome.stderr.starts_with("newdamage: prices: line ")
     }
   })
 }

@@ -33,3 +33,21 @@ New or worse: 1 of 1 return mark.
 END
 "$PROGRAM" checkout return spec > out
 diff expected out
+
+# The bill counts more cells than 64 bits can, at a price that's too large for them too.
+echo 'BIG 100000000000000000000.01' > prices
+echo '* 0.10' >> prices
+echo 'BIG:B2:S' > checkout
+awk 'BEGIN { for (row = 1; row <= 3000; row++) print "HD:A" row ":S" }' >> return
+cat > expected <<'END'
+Charges
+HD  Hood
+  scratch, new: 3000 x 0.10 = 300.00
+BIG  Largest
+  scratch, new: 85070591730234615847396907784232501248 x 100000000000000000000.01 = 8507059173023461584740541484340552470958473969077842325012.48
+Total: 8507059173023461584740541484340552470958473969077842325312.48
+Limited to the excess: 99999999999999999999999.99
+To pay: 99999999999999999999999.99
+END
+"$PROGRAM" --prices prices --excess 99999999999999999999999.99 checkout return spec > out
+tail -n 8 out | diff expected -
