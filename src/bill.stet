@@ -1,10 +1,12 @@
 // Works out what the customer pays.
+part proofs/bill
+
 import big { Nat }
 import ./money { Amount }
 import ./prices { Rates }
 import ./scheme { Scheme }
 import ./sheet { Mark }
-import ./tally { Group, History }
+import ./tally { Group, History, are_groups_of, comes_before, is_lighter }
 
 // What a panel's new or worse cells with one history cost, each and together.
 pub data Charge { history: History, cells: Nat, per_cell: Amount, amount: Amount }
@@ -19,6 +21,71 @@ pub fn PanelBill.cost(self) -> Amount { @limited_to else sum(@charges) }
 
 pub fn Bill.to_pay(self) -> Amount { @limited_to else @total }
 
+// The history of each cell of the panel's grid, once.
+spec fn cells_of(panel: Int, checkout: [Mark], returned: [Mark], scheme: Scheme) -> [History] {
+  defined = scheme.panels.get(panel) else return []
+  tally.histories(panel, defined.last_cell.column, defined.last_cell.row, checkout, returned)
+}
+
+spec fn is_charged(cell: History) -> Bool { is_lighter(cell.was, cell.now) }
+
+spec fn has_charged(cells: [History]) -> Bool {
+  any cell in cells { is_charged(cell) }
+}
+
+spec fn cents_for(worst: Size?, rates: Rates) -> Int {
+  severity = worst else return 0
+  listed = rates.per_cell.get(severity) else return 0
+  listed.value()
+}
+
+spec fn cell_cost(cell: History, rates: Rates) -> Int {
+  if is_charged(cell) { cents_for(cell.now, rates) - cents_for(cell.was, rates) } else { 0 }
+}
+
+spec fn cents_left(most: Amount, cells: [History], rates: Rates) -> Int {
+  max(most.value() - cells.sum(cell => cents_for(cell.was, rates)), 0)
+}
+
+spec fn panel_cost(cells: [History], rates: Rates) -> Int {
+  full = cells.sum(cell => cell_cost(cell, rates))
+  if rates.max is some(most) { min(full, cents_left(most, cells, rates)) } else { full }
+}
+
+spec fn cents_charged(charges: [Charge]) -> Int { charges.sum(one => one.amount.value()) }
+
+spec fn PanelBill.cents(self) -> Int {
+  if @limited_to is some(left) { left.value() } else { cents_charged(@charges) }
+}
+
+spec fn is_charge_for(one: Charge, cells: [History], rates: Rates) -> Bool {
+  is_charged(one.history)
+    and cells.has(one.history)
+    and one.cells.value() == cells.count_of(one.history)
+    and one.per_cell.value() == cell_cost(one.history, rates)
+    and one.amount.value() == one.cells.value() * one.per_cell.value()
+}
+
+// Each new or worse cell is in exactly one charge, no other cell is in any, and they're in order.
+spec fn are_charges_for(charges: [Charge], cells: [History], rates: Rates) -> Bool {
+  (every one in charges { is_charge_for(one, cells, rates) })
+    and (every cell in cells {
+      if is_charged(cell) {
+        any one in charges { one.history == cell }
+      }
+    })
+    and every at, one in charges {
+      every earlier in 0..at { comes_before(charges[earlier].history, one.history) }
+    }
+}
+
+spec fn is_bill_for(part: PanelBill, cells: [History], rates: Rates) -> Bool {
+  are_charges_for(part.charges, cells, rates)
+    and cents_charged(part.charges) == cells.sum(cell => cell_cost(cell, rates))
+    and part.cents() == panel_cost(cells, rates)
+    and if part.limited_to is some(left) { left.value() < cents_charged(part.charges) }
+}
+
 // The rates are those of the scheme's panels, in its order.
 pub fn work_out(
   checkout: [Mark],
@@ -27,9 +94,49 @@ pub fn work_out(
   rates: [Rates],
   excess: Amount?,
 ) -> Bill {
+  require rates.size == scheme.panels.size
+
+  // The bill has the panels with a new or worse cell, in order, each with the charges for its
+  // cells.
+  claim result.panels.map(part => part.panel) == range_list(0, rates.size)
+    .filter(panel => has_charged(cells_of(panel, checkout, returned, scheme)))
+
+  claim every part in result.panels {
+    part.panel < rates.size
+      and is_bill_for(part, cells_of(part.panel, checkout, returned, scheme), rates[part.panel])
+  }
+
+  // The total is the sum of what's shown, and the customer pays that or the excess, if it's less.
+  claim result.total.value() == result.panels.sum(part => part.cents())
+  claim result.limited_to
+    == if excess is some(most) and most.value() < result.total.value() { excess } else { none }
+
+  // Nobody pays more than the excess, or more for a panel than what was left of it.
+  claim if excess is some(most) { result.to_pay().value() <= most.value() }
+  claim every part in result.panels {
+    if rates.get(part.panel)?.max is some(most) {
+      part.cents()
+        <= cents_left(most, cells_of(part.panel, checkout, returned, scheme), rates[part.panel])
+    }
+  }
+
   var panels = List<PanelBill>(), total = Amount.zero()
   for at, panel in scheme.panels {
-    part = bill_panel(at, tally.groups(at, panel.last_cell, checkout, returned), rates[at])
+    invariant panels.map(part => part.panel)
+      == range_list(0, at).filter(done => has_charged(cells_of(done, checkout, returned, scheme)))
+
+    invariant every part in panels {
+      part.panel < at
+        and is_bill_for(part, cells_of(part.panel, checkout, returned, scheme), rates[part.panel])
+    }
+
+    invariant total.value() == panels.sum(part => part.cents())
+
+    spec cells = cells_of(at, checkout, returned, scheme)
+    groups = tally.groups(at, panel.last_cell, checkout, returned)
+    part = bill_panel(at, groups, rates[at], proof_only(cells))
+    prove if part.charges.size > 0 { cells.has(part.charges[0].history) }
+    prove has_charged(cells) == (part.charges.size > 0)
     total = total.plus(part.cost())
     if not part.charges.is_empty() { panels.push(part) }
   }
@@ -37,9 +144,22 @@ pub fn work_out(
   Bill { panels, total, limited_to: if_lower(excess, total) }
 }
 
-fn bill_panel(panel: Size, groups: [Group], rates: Rates) -> PanelBill {
+fn bill_panel(
+  panel: Size,
+  groups: [Group],
+  rates: Rates,
+  cells: ProofOnly<[History]>,
+) -> PanelBill {
+  proved require are_groups_of(groups, cells)
+  claim result.panel == panel and is_bill_for(result, cells, rates)
+
   charges =
     groups.filter(group => group.history.is_new_or_worse()).map(group => charge(group, rates))
+  proof groups_add_up(groups, cells, cell => cell_cost(cell, rates))
+  proof groups_add_up(groups, cells, cell => cents_for(cell.was, rates))
+  prove cents_charged(charges)
+    == groups.sum(group => group.cells.value() * cell_cost(group.history, rates))
+  prove are_charges_for(charges, cells, rates)
   PanelBill { panel, charges, limited_to: if_lower(left_of_max(groups, rates), sum(charges)) }
 }
 
@@ -56,9 +176,20 @@ fn charge(group: Group, rates: Rates) -> Charge {
 
 // What the panel was still worth at checkout, if it has a max.
 fn left_of_max(groups: [Group], rates: Rates) -> Amount? {
+  claim (result is none) == (rates.max is none)
+  claim if rates.max is some(most) and result is some(left) {
+    left.value() == max(
+      most.value() - groups.sum(group => group.cells.value() * cents_for(group.history.was, rates)),
+      0,
+    )
+  }
+
   most = try rates.max
   var used = Amount.zero()
-  for group in groups {
+  for at, group in groups {
+    invariant used.value()
+      == groups[..at].sum(done => done.cells.value() * cents_for(done.history.was, rates))
+
     used = used.plus(price(group.history.was, rates).times(group.cells))
   }
 
@@ -66,10 +197,14 @@ fn left_of_max(groups: [Group], rates: Rates) -> Amount? {
 }
 
 fn price(worst: Size?, rates: Rates) -> Amount {
+  claim result.value() == cents_for(worst, rates)
+
   if worst is some(severity) { rates.per_cell[severity] } else { Amount.zero() }
 }
 
 fn sum(charges: [Charge]) -> Amount {
+  claim result.value() == cents_charged(charges)
+
   var total = Amount.zero()
   for one in charges { total = total.plus(one.amount) }
   total
