@@ -2,11 +2,13 @@
 part proofs/bill
 
 import big { Nat }
+import ./compare { times_listed }
+import ./grid { Cell }
 import ./money { Amount }
 import ./prices { Rates }
 import ./scheme { Scheme }
 import ./sheet { Mark }
-import ./tally { Group, History, are_groups_of, comes_before, is_lighter }
+import ./tally { Group, History, are_groups_of, comes_before, history_at, is_lighter }
 
 // What a panel's new or worse cells with one history cost, each and together.
 pub data Charge { history: History, cells: Nat, per_cell: Amount, amount: Amount }
@@ -66,6 +68,12 @@ spec fn is_charge_for(one: Charge, cells: [History], rates: Rates) -> Bool {
     and one.amount.value() == one.cells.value() * one.per_cell.value()
 }
 
+spec fn are_in_order(charges: [Charge]) -> Bool {
+  every at, one in charges {
+    every earlier in 0..at { comes_before(charges[earlier].history, one.history) }
+  }
+}
+
 // Each new or worse cell is in exactly one charge, no other cell is in any, and they're in order.
 spec fn are_charges_for(charges: [Charge], cells: [History], rates: Rates) -> Bool {
   (every one in charges { is_charge_for(one, cells, rates) })
@@ -74,9 +82,7 @@ spec fn are_charges_for(charges: [Charge], cells: [History], rates: Rates) -> Bo
         any one in charges { one.history == cell }
       }
     })
-    and every at, one in charges {
-      every earlier in 0..at { comes_before(charges[earlier].history, one.history) }
-    }
+    and are_in_order(charges)
 }
 
 spec fn is_bill_for(part: PanelBill, cells: [History], rates: Rates) -> Bool {
@@ -142,6 +148,76 @@ pub fn work_out(
   }
 
   Bill { panels, total, limited_to: if_lower(excess, total) }
+}
+
+// The cells that are charged for are those that the report lists.
+pub proof fn charged_cells_are_listed(panel: Size, cell: Cell, checkout: [Mark], returned: [Mark]) {
+  spec history = history_at(panel, cell.column, cell.row, checkout, returned)
+  claim is_charged(history) == any finding in compare.findings(checkout, returned) {
+    finding.mark.panel == panel and times_listed(finding.patches, cell) > 0
+  }
+}
+
+// A customer whose car has only old damage is charged nothing.
+pub proof fn old_damage_is_free(
+  checkout: [Mark],
+  returned: [Mark],
+  scheme: Scheme,
+  rates: [Rates],
+  excess: Amount?,
+) {
+  require rates.size == scheme.panels.size
+  require every mark in returned { not compare.has_new_damage(mark, checkout) }
+
+  claim if work_out(checkout, returned, scheme, rates, excess) returns due {
+    due.panels.is_empty() and due.to_pay().value() == 0
+  }
+
+  prove every panel in 0..rates.size {
+    not has_charged(cells_of(panel, checkout, returned, scheme))
+  } by {
+    old_panel_is_free(panel, checkout, returned, scheme)
+  }
+}
+
+// Two pairs of sheets that give each cell the same worst severities get the same bill, however
+// their marks are ordered, split or repeated.
+pub proof fn only_the_worst_counts(
+  checkout: [Mark],
+  returned: [Mark],
+  other_checkout: [Mark],
+  other_returned: [Mark],
+  scheme: Scheme,
+  rates: [Rates],
+  excess: Amount?,
+) {
+  require rates.size == scheme.panels.size
+  require every panel in 0..rates.size {
+    cells_of(panel, checkout, returned, scheme)
+      == cells_of(panel, other_checkout, other_returned, scheme)
+  }
+
+  claim if work_out(checkout, returned, scheme, rates, excess) returns one {
+    if work_out(other_checkout, other_returned, scheme, rates, excess) returns other {
+      one == other
+    }
+  }
+
+  if work_out(checkout, returned, scheme, rates, excess) returns one
+      and work_out(other_checkout, other_returned, scheme, rates, excess) returns other {
+    prove one.panels.map(part => part.panel) == other.panels.map(part => part.panel)
+    prove every at, part in one.panels { part == other.panels[at] } by {
+      one_bill_fits(
+        part,
+        other.panels[at],
+        cells_of(part.panel, checkout, returned, scheme),
+        rates[part.panel],
+      )
+    }
+
+    prove one.panels == other.panels
+    one.total.cents.equals_by_value(other.total.cents)
+  }
 }
 
 fn bill_panel(

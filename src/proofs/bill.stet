@@ -44,3 +44,68 @@ proof fn one_group_has(groups: [Group], cell: History, cents: Int) {
 
   if groups.size > 0 { one_group_has(groups[..groups.size - 1], cell, cents) }
 }
+
+proof fn old_panel_is_free(panel: Int, checkout: [Mark], returned: [Mark], scheme: Scheme) {
+  require 0 <= panel < scheme.panels.size
+  require every mark in returned { not compare.has_new_damage(mark, checkout) }
+  claim not has_charged(cells_of(panel, checkout, returned, scheme))
+
+  spec last = scheme.panels[panel].last_cell
+  prove every row in 1..last.row + 1 {
+    every column in 1..last.column + 1 {
+      not is_charged(history_at(panel, column, row, checkout, returned))
+    }
+  } by {
+    old_cell_is_free(panel, Cell { column, row }, checkout, returned)
+  }
+}
+
+proof fn old_cell_is_free(panel: Int, cell: Cell, checkout: [Mark], returned: [Mark]) {
+  require every mark in returned { not compare.has_new_damage(mark, checkout) }
+  claim not is_charged(history_at(panel, cell.column, cell.row, checkout, returned))
+}
+
+proof fn one_bill_fits(one: PanelBill, other: PanelBill, cells: [History], rates: Rates) {
+  require one.panel == other.panel, is_bill_for(one, cells, rates), is_bill_for(other, cells, rates)
+  claim one == other
+
+  prove every a in one.charges {
+    any b in other.charges { a.history == b.history }
+  }
+
+  prove every b in other.charges {
+    any a in one.charges { a.history == b.history }
+  }
+
+  one_order_fits(one.charges, other.charges)
+  prove every at, a in one.charges { a == other.charges[at] } by {
+    spec b = other.charges[at]
+    prove is_charge_for(a, cells, rates) and is_charge_for(b, cells, rates)
+    a.cells.equals_by_value(b.cells)
+    a.per_cell.cents.equals_by_value(b.per_cell.cents)
+    a.amount.cents.equals_by_value(b.amount.cents)
+  }
+
+  prove one.charges == other.charges
+
+  if one.limited_to is some(a) and other.limited_to is some(b) { a.cents.equals_by_value(b.cents) }
+}
+
+proof fn one_order_fits(one: [Charge], other: [Charge]) {
+  require are_in_order(one), are_in_order(other)
+  require every a in one {
+    any b in other { a.history == b.history }
+  }
+
+  require every b in other {
+    any a in one { a.history == b.history }
+  }
+
+  decreases one.size
+  claim one.size == other.size and every at, a in one { a.history == other[at].history }
+
+  if one.size > 0 {
+    prove other.size > 0 and one[one.size - 1].history == other[other.size - 1].history
+    one_order_fits(one[..one.size - 1], other[..other.size - 1])
+  }
+}
