@@ -4,7 +4,7 @@ import ./grid { Cell, area_text }
 import ./scheme { Scheme }
 import ./sheet { Mark, mark_text }
 
-spec fn severity_name(rank: Int, scheme: Scheme) -> [u8] {
+pub spec fn severity_name(rank: Int, scheme: Scheme) -> [u8] {
   severity = scheme.severities.get(rank) else return []
   severity.name
 }
