@@ -128,16 +128,6 @@ pub fn work_out(
 
   var panels = List<PanelBill>(), total = Amount.zero()
   for at, panel in scheme.panels {
-    invariant panels.map(part => part.panel)
-      == range_list(0, at).filter(done => has_charged(cells_of(done, checkout, returned, scheme)))
-
-    invariant every part in panels {
-      part.panel < at
-        and is_bill_for(part, cells_of(part.panel, checkout, returned, scheme), rates[part.panel])
-    }
-
-    invariant total.value() == panels.sum(part => part.cents())
-
     spec cells = cells_of(at, checkout, returned, scheme)
     groups = tally.groups(at, panel.last_cell, checkout, returned)
     part = bill_panel(at, groups, rates[at], proof_only(cells))
@@ -215,7 +205,6 @@ pub proof fn only_the_worst_counts(
       )
     }
 
-    prove one.panels == other.panels
     one.total.cents.equals_by_value(other.total.cents)
   }
 }

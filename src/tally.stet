@@ -111,7 +111,6 @@ pub fn groups(panel: Size, last_cell: Cell, checkout: [Mark], returned: [Mark]) 
     (Span { first: 1, last: last_cell.row }).cut((before + after).map(mark => mark.area.rows()))
   var counts = Map<History, Nat>()
   for at, rows in bands {
-    invariant every _, cells in counts { cells.value() > 0 }
     invariant every history: History {
       counted(counts, history)
         == histories(
@@ -123,10 +122,12 @@ pub fn groups(panel: Size, last_cell: Cell, checkout: [Mark], returned: [Mark]) 
         ).count_of(history)
     }
 
+    // No checkout mark starts or ends inside the band.
     prove every mark in checkout {
       if mark.panel == panel { rows.is_uncut_by(mark.area.rows()) }
     }
 
+    // Nor does a return mark.
     prove every mark in returned {
       if mark.panel == panel { rows.is_uncut_by(mark.area.rows()) }
     }
@@ -183,10 +184,13 @@ fn count_band(
     history = History { was: worst_at(panel, cell, before), now: worst_at(panel, cell, after) }
     prove every mark in before { columns.is_uncut_by(mark.area.columns()) }
     prove every mark in after { columns.is_uncut_by(mark.area.columns()) }
+
+    // The whole piece was like its first cell at checkout.
     prove every column in columns.first..columns.last + 1 {
       worst(panel, column, rows.first, checkout) == history.was
     }
 
+    // It is at return, too.
     prove every column in columns.first..columns.last + 1 {
       worst(panel, column, rows.first, returned) == history.now
     }

@@ -69,24 +69,13 @@ proof fn one_bill_fits(one: PanelBill, other: PanelBill, cells: [History], rates
   require one.panel == other.panel, is_bill_for(one, cells, rates), is_bill_for(other, cells, rates)
   claim one == other
 
-  prove every a in one.charges {
-    any b in other.charges { a.history == b.history }
-  }
-
-  prove every b in other.charges {
-    any a in one.charges { a.history == b.history }
-  }
-
   one_order_fits(one.charges, other.charges)
   prove every at, a in one.charges { a == other.charges[at] } by {
     spec b = other.charges[at]
-    prove is_charge_for(a, cells, rates) and is_charge_for(b, cells, rates)
     a.cells.equals_by_value(b.cells)
     a.per_cell.cents.equals_by_value(b.per_cell.cents)
     a.amount.cents.equals_by_value(b.amount.cents)
   }
-
-  prove one.charges == other.charges
 
   if one.limited_to is some(a) and other.limited_to is some(b) { a.cents.equals_by_value(b.cents) }
 }
@@ -104,8 +93,5 @@ proof fn one_order_fits(one: [Charge], other: [Charge]) {
   decreases one.size
   claim one.size == other.size and every at, a in one { a.history == other[at].history }
 
-  if one.size > 0 {
-    prove other.size > 0 and one[one.size - 1].history == other[other.size - 1].history
-    one_order_fits(one[..one.size - 1], other[..other.size - 1])
-  }
+  if one.size > 0 { one_order_fits(one[..one.size - 1], other[..other.size - 1]) }
 }
