@@ -1,7 +1,7 @@
 # newdamage
 
 Compares the damage codes on a rental car's checkout and return sheets, and prints only the damage
-that is new or worse.
+that is new or worse. Given a price list, it prints the customer's bill too.
 
     stet release -o out/newdamage
     out/newdamage examples/checkout.txt examples/return.txt examples/company.txt
@@ -18,8 +18,14 @@ That example prints:
 
     New or worse: 2 of 3 return marks.
 
+To add [the bill](#the-bill), name a price list, and any excess, which is the most that this
+customer pays:
+
+    out/newdamage --prices examples/prices.txt --excess 200 \
+      examples/checkout.txt examples/return.txt examples/company.txt
+
 ## The files
-All three are UTF-8 text, with LF or CR LF line ends and no control characters but tabs. Capitals
+They're all UTF-8 text, with LF or CR LF line ends and no control characters but tabs. Capitals
 don't matter in codes. Blank lines are ignored. A `#` at the start of a line, or after a space or a
 tab, begins a note, and the rest of that line isn't read.
 
@@ -56,6 +62,21 @@ the sheets swapped, new damage is missed, and damage that was only noted at chec
 If the checkout sheet is cut off after a whole code, the old damage that it lost counts as new. If
 the return sheet is, the damage that it lost is missed. Check the files before you bill anyone.
 
+### The price list
+A line has a panel's code, and then one cell's price for each severity, lightest first. It may end
+with `max` and the cost of replacing the panel.
+
+    # a cell's price: scuff, scratch, dent
+    LFD 12.50 25 60 max 400
+    *   10 20 45.05
+
+- `*` serves each panel that has no line of its own. Every panel needs prices, damaged or not.
+- A panel, or `*`, can have only one line, and no price can be lower than the one before it.
+- An amount is digits, optionally followed by a point and exactly two digits. So is an excess.
+- Capitals don't matter.
+
+A mistake is given where its word begins, and a line that ends too soon at its last word.
+
 ## The report
 A return mark is left out only if every one of its cells was covered at checkout, on the same panel,
 at an equal or greater severity. Several checkout marks can give that cover together. The other
@@ -66,8 +87,35 @@ marks are printed in the order of the return sheet, each with the cells that cou
 
 The report ends with a count, or with `No new damage.`, and says so if a sheet had no marks at all.
 
-A malformed code or an off-grid cell stops the comparison. Then there's no report, just a message on
-standard error:
+## The bill
+With `--prices`, the bill follows the report and a blank line. For the example above, it's:
+
+    Charges
+    LFD  Left front door
+      dent, new: 3 x 60.00 = 180.00
+      dent, was scratch: 1 x 35.00 = 35.00
+    RB  Rear bumper
+      scuff, new: 1 x 10.00 = 10.00
+    Total: 225.00
+    Limited to the excess: 200.00
+    To pay: 200.00
+
+- A cell that the report lists is charged once, at the worst severity that any return mark gives it.
+  A new cell costs that severity's price. A worse cell costs that price less the price of the worst
+  that it had at checkout.
+- A panel with a `max` is charged at most what was left of it at checkout. That's `max` less the
+  price of all its checkout damage, and never below zero. Each damaged cell counts once, at its
+  worst, whether or not the return sheet repeats it. If that lowers the panel's sum, its lines end
+  with one such as `limited to 150.00`.
+- The excess is shown only if it lowers the total.
+
+Panels with a listed cell come in the specification's order, even if they cost nothing. A panel's
+lines run from the lightest severity now. Within one, `new` comes first, and then `was`, from the
+lightest. Amounts are exact at any size.
+
+## Mistakes and exit codes
+A malformed code, an off-grid cell or any other mistake in a file stops the comparison. Then there's
+no report and no bill, just a message on standard error:
 
     newdamage: return.txt: line 2, column 17: E3 is off the grid of LFD, which runs from A1 to D3
 
@@ -75,13 +123,13 @@ standard error:
 |-|-|
 | 0 | The sheets were compared, whether or not there's new damage. |
 | 1 | A file has a mistake in it. |
-| 2 | The command line is wrong, or a file can't be read. |
-| 3 | The report couldn't be written. |
+| 2 | The command line is wrong, as with a bad `--excess` or one without `--prices`, or a file can't be read. |
+| 3 | The report or the bill couldn't be written. |
 | 141 | The report was piped to a program that stopped reading. |
 
 ## What's proved and what's tested
-The proofs follow a run from the bytes of the three files to the printed report, for files and grids
-of any size. Proved:
+The proofs follow a run from the bytes of the files to the printed report and bill, for files, grids
+and amounts of any size. Proved:
 
 - **Words.** On a line with no forbidden character (a control character or bad UTF-8), everything
   but the spaces, tabs and note ends up in a word. Each word is whole, and has its true line and
@@ -93,8 +141,11 @@ of any size. Proved:
 - **Sheets.** A sheet is accepted exactly when it has no forbidden character, and every word is a
   code with a known panel and severity that lies on that panel's grid. Each word becomes one mark,
   in order, with the panel, cells and severity that were written.
+- **The price list.** It's accepted exactly when every line is valid, and every panel has a line of
+  its own or there's one for `*`. Each panel gets the prices and the `max` on that line, to the cent.
 - **Mistakes.** A sheet is refused in its first bad word or at its first forbidden character,
-  whichever comes first. A specification with a bad line is refused on the first such line.
+  whichever comes first. A specification or a price list with a bad line is refused on the first
+  such line.
 - **The comparison.** It finds a return mark exactly when it has a cell that checkout didn't cover
   at an equal or greater severity, and keeps the return sheet's order. It lists each such cell once
   for that mark, and no other cell, with the worst severity that it had at checkout, or none if it
@@ -102,10 +153,20 @@ of any size. Proved:
 - **The report.** It has an entry for each finding, in order, and then the true counts. An entry has
   each of the finding's cells once, as `new`, or as `worse` with the name of what it was. Each code
   and range in it reads back as the same cells.
-- **The run.** Each file is used in its own role, and no report is printed until both sheets have
-  been accepted. With a valid command line, the exit code is 0 exactly when the comparison ran to
-  its end, and then standard output got the whole report and nothing else. It stops early only if a
-  file can't be read or has a mistake, or the report can't be written.
+- **The charges.** Each cell that the report lists is counted in exactly one line of the bill, at
+  the price that the rules above give it, and no other cell is in any. A car with only old damage is
+  charged nothing. Sheets that give each cell the same worst severities get the same bill, however
+  their marks are ordered, split or repeated.
+- **The sums.** A line is its count times its price. A panel costs the sum of its lines, or what was
+  left of its `max` if that's less. The total is the sum of the panels, and the customer pays that,
+  or the excess if it's less.
+- **The bill's text.** It has every panel, line and total, in the order given above, and each limit
+  that lowers a sum. Each amount in it reads back as the same number of cents.
+- **The run.** Each file is used in its own role, and nothing is printed until both sheets and any
+  price list have been accepted. With a valid command line, the exit code is 0 exactly when the
+  comparison ran to its end. Then standard output got the whole report, the whole bill if there's a
+  price list, and nothing else. It stops early only if a file can't be read or has a mistake, or the
+  output can't be written.
 
 Where the proofs stop:
 
@@ -114,15 +175,18 @@ Where the proofs stop:
   marks on the largest grid.
 - Nothing is proved about time or memory. Thousands of overlapping marks on one fine grid take
   minutes.
-- They trust Stet's library to read the command line and the files, and to print.
+- They trust Stet's library to read the command line and the files, and to print, and they rely on
+  its claims about large numbers.
 
 Only tested:
 
 - That the operands are taken in the order checkout, return, specification, and that the files are
-  checked in the order specification, checkout, return.
-- Which character of a bad word is blamed, and which word of a bad line in the specification.
+  checked in the order specification, price list, checkout, return.
+- That a bad `--excess`, or one without `--prices`, is refused.
+- Which character of a bad word is blamed, and which word of a bad line in the specification or the
+  price list. Which panel is named as having no prices.
 - The wording of a mistake, and its way to standard error with the file's name, line and column.
 - Which exit code a failure gets.
 - The report's layout: codes in capitals, how cells are joined into ranges, and the order of an
-  entry's lines and ranges. The tests compare whole reports with a cell-by-cell model on generated
-  sheets.
+  entry's lines and ranges. The tests compare whole reports and bills with a cell-by-cell model on
+  generated sheets and prices.
