@@ -142,7 +142,8 @@ and amounts of any size. Proved:
   code with a known panel and severity that lies on that panel's grid. Each word becomes one mark,
   in order, with the panel, cells and severity that were written.
 - **The price list.** It's accepted exactly when every line is valid, and every panel has a line of
-  its own or there's one for `*`. Each panel gets the prices and the `max` on that line, to the cent.
+  its own or there's one for `*`. Each panel gets the prices and the `max` on that line, to the
+  cent.
 - **Mistakes.** A sheet is refused in its first bad word or at its first forbidden character,
   whichever comes first. A specification or a price list with a bad line is refused on the first
   such line.

@@ -24,7 +24,7 @@ pub spec fn has_new_damage(mark: Mark, checkout: [Mark]) -> Bool {
   any cell: Cell { is_new_damage(mark, cell, checkout) }
 }
 
-pub spec fn is_worst_at(was: Size?, panel: Size, cell: Cell, marks: [Mark]) -> Bool {
+spec fn is_worst_at(was: Size?, panel: Size, cell: Cell, marks: [Mark]) -> Bool {
   if was is some(severity) {
     (any mark in marks { is_on(mark, panel, cell) and mark.severity == severity })
       and every mark in marks {
