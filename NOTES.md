@@ -1,7 +1,11 @@
 # Notes
 
 ## Open questions
-None.
+- What should a panel cost if its `min` is more than was left of its `max` at checkout? The ticket
+  for `min` says that the panel costs its `min`, but rule 8 says that it never passes what's left,
+  and the ticket doesn't lift that rule. So rule 8 wins: the panel is raised only as far as what's
+  left, and `raised to` gives that amount. With `min 90 max 400` and 360.00 of checkout damage, a
+  scuff for 12.50 is `raised to 40.00`. A panel whose charges already reach what's left isn't raised.
 
 ## Rules that always hold
 1. Nobody is billed for old damage. A cell is never listed if a checkout mark on the same panel
@@ -17,6 +21,8 @@ None.
 7. The bill depends only on each cell's worst severity on each sheet, however the marks are ordered,
    split or repeated.
 8. The bill adds up to the cent, and never passes what's left of a panel's `max`, or the excess.
+9. A panel with no `min` is never raised.
+10. A `min` never lowers a bill, and counts once for a panel, however many marks or lines it has.
 
 ## Other rules
 - A severity's rank comes only from its place in the specification file, even if its code is a
@@ -40,8 +46,8 @@ None.
 - A code in a note is struck out, with no warning.
 - The report judges each return mark by itself. A cell that's in two of them can be listed under
   both, and a code that's written twice is reported and counted twice.
-- In a price list, a `max` that comes before the last price is a bad amount, so it's the word that's
-  blamed. A `max` isn't a cell's price, and may be lower than those.
+- In a price list, a `min` or a `max` that comes before the last price is a bad amount, so it's the
+  word that's blamed. Neither is a cell's price, and either may be lower than those.
 - A panel without prices is reported at line 1, column 1, and only if no line of the price list has
   a mistake. Of several, the first in the specification is named.
 - An amount may be zero, and may have leading zeros. A `*` line may serve no panel.
