@@ -1,14 +1,14 @@
 // The company's price list. A line has a panel's code or `*`, a cell's price at each severity, and
-// perhaps the cost of replacing the panel:
+// perhaps the least charge for the panel and the cost of replacing it:
 //
-//     LFD 12.50 25 60 max 400
+//     LFD 12.50 25 60 min 90 max 400
 //     *   10 20 45.05
 import ./money { Amount, cents_named }
 import ./scheme { Scheme }
 import ./source { Line, Mistake, Place, Word }
 
 // What damage to one panel costs. There's a price for each severity, from the lightest.
-pub data Rates { per_cell: List<Amount>, max: Amount? }
+pub data Rates { per_cell: List<Amount>, min: Amount?, max: Amount? }
 
 // A line of the list. Its panel is a position in the scheme's list, or none for `*`.
 data Entry { panel: Size?, rates: Rates }
@@ -164,7 +164,10 @@ fn parse_entry(line: Line, above: [Entry], scheme: Scheme) -> Entry {
   panel = parse_panel(word, scheme)
   if entry_for(panel, above) is not none { fail word.mistake("{word.text} already has a line") }
   per_cell = parse_prices(line, scheme)
-  Entry { panel, rates: Rates { per_cell, max: parse_max(line, per_cell.size + 1) } }
+  after_prices = per_cell.size + 1
+  least = parse_min(line, after_prices)
+  most = parse_max(line, if least is none { after_prices } else { after_prices + 2 }, least)
+  Entry { panel, rates: Rates { per_cell, min: least, max: most } }
 }
 
 fn parse_panel(word: Word, scheme: Scheme) -> Size? {
@@ -199,8 +202,16 @@ fn parse_prices(line: Line, scheme: Scheme) -> List<Amount> {
   prices
 }
 
-// Reads the rest of the line, which is nothing, or else `max` and an amount.
-fn parse_max(line: Line, at: Size) -> Amount? {
+// Reads `min` and an amount, if that word comes next.
+fn parse_min(line: Line, at: Size) -> Amount? {
+  keyword = try line.words.get(at)
+  if keyword.text.lower_ascii() != "min" { return none }
+  parse_amount(line, at + 1, "the least charge for the panel")
+}
+
+// Reads the rest of the line, which is nothing, or else `max` and an amount that isn't below
+// `least`.
+fn parse_max(line: Line, at: Size, least: Amount?) -> Amount? {
   claim succeeds == ends_well(line, at)
   claim if succeeds {
     if result is some(most) {
@@ -214,10 +225,20 @@ fn parse_max(line: Line, at: Size) -> Amount? {
 
   keyword = try line.words.get(at)
   if keyword.text.lower_ascii() != "max" {
-    fail keyword.mistake("expected 'max' or the end of the line, since each severity has its price")
+    fail keyword.mistake(
+      if least is none {
+        "expected 'min', 'max' or the end of the line, since each severity has its price"
+      } else {
+        "expected 'max' or the end of the line"
+      }
+    )
   }
 
   amount = parse_amount(line, at + 1, "the cost of replacing the panel")
+  if least is some(lowest) and amount.is_below(lowest) {
+    fail line.words[at + 1].mistake("{amount} is lower than this line's min, {lowest}")
+  }
+
   if line.words.get(at + 2) is some(surplus) {
     fail surplus.mistake("expected the end of the line")
   }
