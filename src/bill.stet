@@ -13,13 +13,17 @@ import ./tally { Group, History, are_groups_of, comes_before, history_at, is_lig
 // What a panel's new or worse cells with one history cost, each and together.
 pub data Charge { history: History, cells: Nat, per_cell: Amount, amount: Amount }
 
-// `limited_to` is what's left of the panel's max, if that's less than its charges.
-pub data PanelBill { panel: Size, charges: List<Charge>, limited_to: Amount? }
+// What a panel costs, where its min or its max makes that more or less than its charges.
+pub type Adjustment = raised_to(Amount) | limited_to(Amount)
+
+pub data PanelBill { panel: Size, charges: List<Charge>, adjustment: Adjustment? }
 
 // `limited_to` is the excess, if that's less than the total.
 pub data Bill { panels: List<PanelBill>, total: Amount, limited_to: Amount? }
 
-pub fn PanelBill.cost(self) -> Amount { @limited_to else sum(@charges) }
+pub fn PanelBill.cost(self) -> Amount {
+  if @adjustment is some(:raised_to(cost) | :limited_to(cost)) { cost } else { sum(@charges) }
+}
 
 pub fn Bill.to_pay(self) -> Amount { @limited_to else @total }
 
@@ -51,13 +55,17 @@ spec fn cents_left(most: Amount, cells: [History], rates: Rates) -> Int {
 
 spec fn panel_cost(cells: [History], rates: Rates) -> Int {
   full = cells.sum(cell => cell_cost(cell, rates))
-  if rates.max is some(most) { min(full, cents_left(most, cells, rates)) } else { full }
+  raised = if rates.min is some(least) and full > 0 { max(full, least.value()) } else { full }
+  if rates.max is some(most) { min(raised, cents_left(most, cells, rates)) } else { raised }
 }
 
 spec fn cents_charged(charges: [Charge]) -> Int { charges.sum(one => one.amount.value()) }
 
 spec fn PanelBill.cents(self) -> Int {
-  if @limited_to is some(left) { left.value() } else { cents_charged(@charges) }
+  match @adjustment {
+    some(:raised_to(cost) | :limited_to(cost)) => cost.value()
+    none => cents_charged(@charges)
+  }
 }
 
 spec fn is_charge_for(one: Charge, cells: [History], rates: Rates) -> Bool {
@@ -89,7 +97,11 @@ spec fn is_bill_for(part: PanelBill, cells: [History], rates: Rates) -> Bool {
   are_charges_for(part.charges, cells, rates)
     and cents_charged(part.charges) == cells.sum(cell => cell_cost(cell, rates))
     and part.cents() == panel_cost(cells, rates)
-    and if part.limited_to is some(left) { left.value() < cents_charged(part.charges) }
+    and match part.adjustment {
+      some(:raised_to(cost)) => cost.value() > cents_charged(part.charges)
+      some(:limited_to(cost)) => cost.value() < cents_charged(part.charges)
+      none => true
+    }
 }
 
 // The rates are those of the scheme's panels, in its order.
@@ -225,7 +237,20 @@ fn bill_panel(
   prove cents_charged(charges)
     == groups.sum(group => group.cells.value() * cell_cost(group.history, rates))
   prove are_charges_for(charges, cells, rates)
-  PanelBill { panel, charges, limited_to: if_lower(left_of_max(groups, rates), sum(charges)) }
+  PanelBill {
+    panel,
+    charges,
+    adjustment: adjust(sum(charges), rates.min, left_of_max(groups, rates)),
+  }
+}
+
+// A panel never costs more than what's left of its max, even if that's less than its min.
+fn adjust(charged: Amount, least: Amount?, left: Amount?) -> Adjustment? {
+  if if_lower(left, charged) is some(limit) { return :limited_to(limit) }
+  if charged.cents.is_zero() { return none }  // The panel isn't sent for repair.
+  asked = try least
+  raised = if_lower(left, asked) else asked
+  if charged.is_below(raised) { :raised_to(raised) } else { none }
 }
 
 fn charge(group: Group, rates: Rates) -> Charge {

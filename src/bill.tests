@@ -43,8 +43,50 @@ test "a panel costs at most what was left of its max" {
 }
 
 test "a limit is given only if it lowers the sum" {
-  expect bill("", "LFD:A1-D1:3").panels[0].limited_to is none
+  expect bill("", "LFD:A1-D1:3").panels[0].adjustment is none
   expect bill("", "HD:A1:1", Amount.read("10")).limited_to is none
   expect bill("", "HD:A1:1", Amount.read("9.99")).limited_to == Amount.read("9.99")
   expect bill("", "HD:A1:1", Amount.zero()).to_pay() == Amount.zero()
+}
+
+fn bill_with_mins(checkout: Str, returned: Str, excess: Amount? = none) -> Bill {
+  list = "HD 10 10 25 min 75\nLFD 10 25 60 min 90 max 240"
+  rates = prices.parse(source.lines(list), company)
+  work_out(marks(checkout), marks(returned), company, rates, excess)
+}
+
+fn amount(text: Str) -> Amount { Amount.read(text) else panic("the test gives an amount") }
+
+test "a panel is raised to its min once, for new or worse cells" {
+  (checkout, returned) =
+    each(("", "HD:A1:1"), ("HD:A1:1", "HD:A1:3"), ("HD:A1:1", "HD:A1-B1:3 HD:C1:1 HD:C1:1"))
+  due = bill_with_mins(checkout, returned)
+  expect due.panels[0].adjustment == :raised_to(amount("75"))
+  expect due.total == amount("75")
+}
+
+test "a panel isn't raised if it reaches its min, or costs nothing" {
+  (returned, total) = each(("HD:A2-C2:3", "75"), ("HD:A2-D2:3", "100"), ("HD:A1:2", "0"))
+  due = bill_with_mins("HD:A1:1", returned)
+  expect due.panels[0].adjustment is none
+  expect due.total == amount(total)
+}
+
+test "a min never takes a panel past what was left of its max" {
+  (checkout, adjustment, total) = each(
+    ("LFD:A1-B1:3 LFD:A2-C2:1", some(Adjustment.raised_to(amount("90"))), "90"),
+    ("LFD:A1-C1:3", some(Adjustment.raised_to(amount("60"))), "60"),
+    ("LFD:A1-C1:3 LFD:D1:2 LFD:A2:1", none, "25"),
+    ("LFD:A1-C1:3 LFD:A2-B2:2", some(Adjustment.limited_to(amount("10"))), "10"),
+    ("LFD:A1-D1:3", some(Adjustment.limited_to(amount("0"))), "0"),
+  )
+  due = bill_with_mins(checkout, "LFD:D3:2")
+  expect due.panels[0].adjustment == adjustment
+  expect due.total == amount(total)
+}
+
+test "the excess limits a total of raised panels" {
+  due = bill_with_mins("", "HD:A1:1 LFD:A1:1", amount("100"))
+  expect due.total == amount("165")
+  expect due.to_pay() == amount("100")
 }

@@ -29,10 +29,10 @@ spec fn entry_text(part: PanelBill, scheme: Scheme) -> [u8] {
   panel = scheme.panels.get(part.panel) else return []
   "{panel.code}  {panel.name}\n".bytes
     + part.charges.flat_map(charge => charge_text(charge, scheme))
-    + if part.limited_to is some(left) {
-      "  limited to ".bytes + amount_text(left) + "\n"
-    } else {
-      []
+    + match part.adjustment {
+      some(:raised_to(cost)) => "  raised to ".bytes + amount_text(cost) + "\n"
+      some(:limited_to(cost)) => "  limited to ".bytes + amount_text(cost) + "\n"
+      none => []
     }
 }
 
@@ -48,7 +48,7 @@ spec fn ending_text(due: Bill) -> [u8] {
 }
 
 pub fn write(due: Bill, scheme: Scheme) -> Text {
-  // The text has every panel, charge and limit of the bill, in order, and nothing else.
+  // The text has every panel, charge, raise and limit of the bill, in order, and nothing else.
   claim result
     == "Charges\n".bytes + due.panels.flat_map(part => entry_text(part, scheme)) + ending_text(due)
 
@@ -64,7 +64,12 @@ fn entry(part: PanelBill, scheme: Scheme) -> Text {
   panel = scheme.panels[part.panel]
   var text = "{panel.code}  {panel.name}\n"
   for charge in part.charges { text.add(charge_line(charge, scheme)) }
-  if part.limited_to is some(left) { text.add("  limited to {left.text()}\n") }
+  match part.adjustment {
+    some(:raised_to(cost)) => text.add("  raised to {cost.text()}\n")
+    some(:limited_to(cost)) => text.add("  limited to {cost.text()}\n")
+    none => {}
+  }
+
   text
 }
 

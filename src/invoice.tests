@@ -16,11 +16,11 @@ const company = schemes.parse("""
 fn marks(codes: Str) -> List<Mark> { sheet.parse(source.lines(codes), company) }
 
 fn invoice(checkout: Str, returned: Str, excess: Amount? = none) -> Text {
-  rates = prices.parse(source.lines("LFD 12.50 25 60 max 175\n* 10 20 45.05"), company)
+  rates = prices.parse(source.lines("LFD 12.50 25 60 min 90 max 175\n* 10 20 45.05"), company)
   write(bill.work_out(marks(checkout), marks(returned), company, rates, excess), company)
 }
 
-test "a bill with every kind of line" {
+test "a bill with both kinds of charge, and both limits" {
   expect invoice("LFD:B2:2", "RB:D1:1 LFD:B2-C3:3", Amount.read("100")) == """
     Charges
     LFD  Left front door
@@ -32,6 +32,19 @@ test "a bill with every kind of line" {
     Total: 160.00
     Limited to the excess: 100.00
     To pay: 100.00
+
+    """
+}
+
+test "a raised panel ends with its min, or with what was left of its max if that's less" {
+  (checkout, cost) = each(("", "90.00"), ("LFD:A1-B1:3", "55.00"))
+  expect invoice(checkout, "LFD:D3:1") == """
+    Charges
+    LFD  Left front door
+      scuff, new: 1 x 12.50 = 12.50
+      raised to {cost}
+    Total: {cost}
+    To pay: {cost}
 
     """
 }

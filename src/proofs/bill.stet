@@ -77,7 +77,10 @@ proof fn one_bill_fits(one: PanelBill, other: PanelBill, cells: [History], rates
     a.amount.cents.equals_by_value(b.amount.cents)
   }
 
-  if one.limited_to is some(a) and other.limited_to is some(b) { a.cents.equals_by_value(b.cents) }
+  if one.adjustment is some(:raised_to(a) | :limited_to(a))
+      and other.adjustment is some(:raised_to(b) | :limited_to(b)) {
+    a.cents.equals_by_value(b.cents)
+  }
 }
 
 proof fn one_order_fits(one: [Charge], other: [Charge]) {
