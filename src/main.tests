@@ -306,6 +306,132 @@ test "a car with no new damage gets a bill for nothing" with scenarios {
   })
 }
 
+test "a panel below its min is raised to it" with scenarios {
+  expected = """
+    RB:A1-D1:1  Rear bumper, scuff (return sheet, line 2)
+      new:   D1
+
+    New or worse: 1 of 2 return marks.
+
+    Charges
+    RB  Rear bumper
+      scuff, new: 1 x 10.00 = 10.00
+      raised to 75.00
+    Total: 75.00
+    To pay: 75.00
+
+    """
+  with_tool(() => {
+    outcome = run_priced(
+      "HD:A1:2 RB:A1-C1:1\n",
+      "HD:A1:2\nRB:A1-D1:1\n",
+      list: "LFD 12.50 25 60 min 90 max 400\n* 10 20 45.05 min 75\n",
+    )
+    expect outcome == CommandResult { stdout: expected }
+  })
+}
+
+test "a min counts once for a panel's new and worse cells" with scenarios {
+  expected = """
+    LFD:B2:3  Left front door, dent (return sheet, line 1)
+      worse: B2 (was scratch)
+
+    LFD:D3:1  Left front door, scuff (return sheet, line 2)
+      new:   D3
+
+    HD:A1-B1:3  Hood, dent (return sheet, line 3)
+      new:   A1-B1
+
+    New or worse: 3 of 3 return marks.
+
+    Charges
+    HD  Hood
+      dent, new: 2 x 45.05 = 90.10
+    LFD  Left front door
+      scuff, new: 1 x 12.50 = 12.50
+      dent, was scratch: 1 x 35.00 = 35.00
+      raised to 90.00
+    Total: 180.10
+    To pay: 180.10
+
+    """
+  with_tool(() => {
+    outcome = run_priced(
+      "LFD:B2:2\n",
+      "LFD:B2:3\nLFD:D3:1\nHD:A1-B1:3\n",
+      list: "LFD 12.50 25 60 min 90 max 400\n* 10 20 45.05 min 75\n",
+      options: "--excess 500",
+    )
+    expect outcome == CommandResult { stdout: expected }
+  })
+}
+
+test "a panel isn't raised at its min, at 0.00, or by the min of a line that isn't its own"
+    with scenarios {
+  expected = """
+    HD:A1-B1:2  Hood, scratch (return sheet, line 1)
+      new:   A1-B1
+
+    LFD:A1:1  Left front door, scuff (return sheet, line 2)
+      new:   A1
+
+    RB:A1:2  Rear bumper, scratch (return sheet, line 3)
+      worse: A1 (was scuff)
+
+    New or worse: 3 of 3 return marks.
+
+    Charges
+    HD  Hood
+      scratch, new: 2 x 20.00 = 40.00
+    LFD  Left front door
+      scuff, new: 1 x 12.50 = 12.50
+    RB  Rear bumper
+      scratch, was scuff: 1 x 0.00 = 0.00
+    Total: 52.50
+    To pay: 52.50
+
+    """
+  with_tool(() => {
+    outcome = run_priced(
+      "RB:A1:1\n",
+      "HD:A1-B1:2\nLFD:A1:1\nRB:A1:2\n",
+      list: "LFD 12.50 25 60\n* 20 20 45 MIN 40.00\n",
+    )
+    expect outcome == CommandResult { stdout: expected }
+  })
+}
+
+test "one panel is limited while another is raised" with scenarios {
+  expected = """
+    LFD:A1-D2:3  Left front door, dent (return sheet, line 1)
+      new:   A1-D2
+
+    RB:A1:1  Rear bumper, scuff (return sheet, line 2)
+      new:   A1
+
+    New or worse: 2 of 2 return marks.
+
+    Charges
+    LFD  Left front door
+      dent, new: 8 x 60.00 = 480.00
+      limited to 400.00
+    RB  Rear bumper
+      scuff, new: 1 x 10.00 = 10.00
+      raised to 120.50
+    Total: 520.50
+    To pay: 520.50
+
+    """
+  with_tool(() => {
+    outcome = run_priced(
+      "HD:A1:1\n",
+      "LFD:A1-D2:3\nRB:A1:1\n",
+      list: "LFD 12.50 25 60 min 90 max 400\nRB 10 20 45 min 120.50 max 120.50\nHD 10 20 45\n",
+    )
+    expect outcome == CommandResult { stdout: expected }
+  })
+}
+
 test "a mistake in the price list stops the run, and nothing is printed" with scenarios {
   (list, message) = each(
     (
@@ -316,6 +442,15 @@ test "a mistake in the price list stops the run, and nothing is printed" with sc
     (
       "HD 10 20 45\nRB 10 20 45\n",
       "line 1, column 1: panel LFD has no prices, and there's no line for '*'",
+    ),
+    (
+      "* 10 20 45\nLFD 12.50 25 60 min 90 max 89.99\n",
+      "line 2, column 28: 89.99 is lower than this line's min, 90.00",
+    ),
+    ("* 10 20 45 min 75 min 80\n", "line 1, column 19: expected 'max' or the end of the line"),
+    (
+      "* 10 20 45 min max 400\n",
+      "line 1, column 16: expected the least charge for the panel, as in 12 or 12.50",
     ),
   )
   with_tool(() => {
@@ -474,15 +609,21 @@ const model_step = 55
 type ModelRise = Int where 0 <= it <= 3
 type ModelLimit = Int where 0 <= it <= 40
 
-// Each severity costs its rise more than the one before it.
-data ModelRates { rises: [ModelRise; 4], max: ModelLimit? }
+// Each severity costs its rise more than the one before it, and the max is its `room` more than any
+// min, so that every generated line is valid.
+data ModelRates { rises: [ModelRise; 4], min: ModelLimit?, room: ModelLimit? }
+
+fn ModelRates.min_cents(self) -> Int? { (try @min) * model_step }
+
+fn ModelRates.max_cents(self) -> Int? { (@min_cents() else 0) + (try @room) * model_step }
 
 fn ModelRates.cents(self, code: Int) -> Int { @rises[..code].sum() * model_step }
 
 fn ModelRates.line(self, panel: Str) -> Text {
   amounts = [1, 2, 3, 4].map(code => model_amount(@cents(code))).join(" ")
-  most = if @max is some(steps) { "max {model_amount(steps * model_step)}" } else { "" }
-  "{panel} {amounts} {most}\n"
+  least = if @min_cents() is some(cents) { "min {model_amount(cents)}" } else { "" }
+  most = if @max_cents() is some(cents) { "max {model_amount(cents)}" } else { "" }
+  "{panel} {amounts} {least} {most}\n"
 }
 
 fn model_amount(cents: Int) -> Text { "{cents / 100}.{(cents % 100).zero_pad(2)}" }
@@ -526,9 +667,12 @@ fn model_panel_bill(
     }
   }
 
-  steps = rates.max else return (text, cost)
-  left = max(steps * model_step - old_damage, 0)
-  if left < cost { (text + "  limited to {model_amount(left)}\n", left) } else { (text, cost) }
+  var due = cost
+  if rates.min_cents() is some(least) and 0 < cost < least { due = least }
+  if rates.max_cents() is some(most) { due = min(due, max(most - old_damage, 0)) }
+  if due > cost { text += "  raised to {model_amount(due)}\n" }
+  if due < cost { text += "  limited to {model_amount(due)}\n" }
+  (text, due)
 }
 
 test "the whole bill matches the model" (

@@ -51,3 +51,21 @@ To pay: 99999999999999999999999.99
 END
 "$PROGRAM" --prices prices --excess 99999999999999999999999.99 checkout return spec > out
 tail -n 8 out | diff expected -
+
+# A min is exact at that size too, and so is what the one old cell leaves of an equal max.
+huge=9000000000000000000000000000000000000000000000000000000000
+echo "BIG 100000000000000000000.01 min $huge max $huge" > prices
+echo '* 0.10 min 100000000000000000000.02' >> prices
+cat > expected <<'END'
+Charges
+HD  Hood
+  scratch, new: 3000 x 0.10 = 300.00
+  raised to 100000000000000000000.02
+BIG  Largest
+  scratch, new: 85070591730234615847396907784232501248 x 100000000000000000000.01 = 8507059173023461584740541484340552470958473969077842325012.48
+  raised to 8999999999999999999999999999999999999899999999999999999999.99
+Total: 9000000000000000000000000000000000000000000000000000000000.01
+To pay: 9000000000000000000000000000000000000000000000000000000000.01
+END
+"$PROGRAM" --prices prices checkout return spec > out
+tail -n 9 out | diff expected -
