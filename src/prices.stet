@@ -35,13 +35,21 @@ spec fn serves(line: Line, panel: Int, lines: [Line], scheme: Scheme) -> Bool {
 
 spec fn cents_at(line: Line, at: Int) -> Int? { cents_named((try line.words.get(at)).text) }
 
+spec fn says_min(line: Line, at: Int) -> Bool {
+  line.words.get(at) is some(keyword) and keyword.text.lower_ascii() == "min"
+}
+
 spec fn gives_rates(line: Line, rates: Rates, severities: Int) -> Bool {
+  min_at = severities + 1
+  max_at = if says_min(line, min_at) { min_at + 2 } else { min_at }
   rates.per_cell.size == severities
     and (every rank, price in rates.per_cell { cents_at(line, rank + 1) == price.value() })
+    and (rates.min is not none) == says_min(line, min_at)
+    and (if rates.min is some(least) { cents_at(line, min_at + 1) == least.value() })
     and if rates.max is some(most) {
-      cents_at(line, severities + 2) == most.value()
+      cents_at(line, max_at + 1) == most.value()
     } else {
-      line.words.size == severities + 1
+      line.words.size == max_at
     }
 }
 
@@ -51,11 +59,18 @@ spec fn has_prices(line: Line, count: Int) -> Bool {
   }
 }
 
-spec fn ends_well(line: Line, at: Int) -> Bool {
+// The rest of the line is nothing, or a max of at least `least` cents.
+spec fn ends_with_any_max(line: Line, at: Int, least: Int) -> Bool {
   keyword = line.words.get(at) else return true
   keyword.text.lower_ascii() == "max"
-    and cents_at(line, at + 1) is not none
+    and cents_at(line, at + 1) is some(most)
+    and least <= most
     and line.words.size == at + 2
+}
+
+spec fn ends_well(line: Line, at: Int) -> Bool {
+  if not says_min(line, at) { return ends_with_any_max(line, at, 0) }
+  cents_at(line, at + 1) is some(least) and ends_with_any_max(line, at + 2, least)
 }
 
 spec fn is_valid_entry(line: Line, above: [Line], scheme: Scheme) -> Bool {
@@ -92,7 +107,7 @@ spec fn are_entries_of(entries: [Entry], lines: [Line], scheme: Scheme) -> Bool 
 
 // Returns the rates of each of the scheme's panels, in its order.
 pub fn parse(lines: [Line], scheme: Scheme) -> List<Rates> {
-  // Each panel has the prices and the max that are written on its own line, or else on that of `*`.
+  // Each panel has the prices, min and max that are on its own line, or else on that of `*`.
   claim if succeeds {
     result.size == scheme.panels.size and every panel, rates in result {
       any line in lines {
@@ -204,6 +219,14 @@ fn parse_prices(line: Line, scheme: Scheme) -> List<Amount> {
 
 // Reads `min` and an amount, if that word comes next.
 fn parse_min(line: Line, at: Size) -> Amount? {
+  claim fails == (says_min(line, at) and cents_at(line, at + 1) is none)
+  claim if succeeds {
+    (result is not none) == says_min(line, at)
+      and if result is some(least) { cents_at(line, at + 1) == least.value() }
+  }
+
+  claim if fails mistake { line.has(mistake) }
+
   keyword = try line.words.get(at)
   if keyword.text.lower_ascii() != "min" { return none }
   parse_amount(line, at + 1, "the least charge for the panel")
@@ -212,7 +235,7 @@ fn parse_min(line: Line, at: Size) -> Amount? {
 // Reads the rest of the line, which is nothing, or else `max` and an amount that isn't below
 // `least`.
 fn parse_max(line: Line, at: Size, least: Amount?) -> Amount? {
-  claim succeeds == ends_well(line, at)
+  claim succeeds == ends_with_any_max(line, at, least?.value() else 0)
   claim if succeeds {
     if result is some(most) {
       cents_at(line, at + 1) == most.value()
