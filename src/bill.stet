@@ -138,6 +138,16 @@ pub fn work_out(
     }
   }
 
+  // A min counts once. A panel costs more than its charges only if it has a min and they aren't
+  // zero, and then it costs no more than that min.
+  claim every part in result.panels {
+    if part.cents() > cents_charged(part.charges) {
+      cents_charged(part.charges) > 0
+        and rates.get(part.panel)?.min is some(least)
+        and part.cents() <= least.value()
+    }
+  }
+
   var panels = List<PanelBill>(), total = Amount.zero()
   for at, panel in scheme.panels {
     spec cells = cells_of(at, checkout, returned, scheme)
@@ -218,6 +228,46 @@ pub proof fn only_the_worst_counts(
     }
 
     one.total.cents.equals_by_value(other.total.cents)
+  }
+}
+
+spec fn adds_at_most_a_min(changed: Rates, rates: Rates) -> Bool {
+  changed.per_cell == rates.per_cell
+    and changed.max == rates.max
+    and (rates.min is none or changed.min == rates.min)
+}
+
+// Adding a min to any panels that had none lowers neither the total nor what the customer pays.
+pub proof fn a_min_never_lowers_a_bill(
+  checkout: [Mark],
+  returned: [Mark],
+  scheme: Scheme,
+  rates: [Rates],
+  with_mins: [Rates],
+  excess: Amount?,
+) {
+  require rates.size == scheme.panels.size, with_mins.size == rates.size
+  require every panel, one in rates { adds_at_most_a_min(with_mins[panel], one) }
+
+  claim if work_out(checkout, returned, scheme, rates, excess) returns plain {
+    if work_out(checkout, returned, scheme, with_mins, excess) returns raised {
+      plain.total.value() <= raised.total.value()
+        and plain.to_pay().value() <= raised.to_pay().value()
+    }
+  }
+
+  if work_out(checkout, returned, scheme, rates, excess) returns plain
+      and work_out(checkout, returned, scheme, with_mins, excess) returns raised {
+    prove plain.panels.map(part => part.panel) == raised.panels.map(part => part.panel)
+    prove every at, part in plain.panels { part.cents() <= raised.panels[at].cents() } by {
+      a_min_never_lowers_a_panel(
+        cells_of(part.panel, checkout, returned, scheme),
+        rates[part.panel],
+        with_mins[part.panel],
+      )
+    }
+
+    dearer_panels_add_up(plain.panels, raised.panels)
   }
 }
 
