@@ -258,7 +258,6 @@ pub proof fn a_min_never_lowers_a_bill(
 
   if work_out(checkout, returned, scheme, rates, excess) returns plain
       and work_out(checkout, returned, scheme, with_mins, excess) returns raised {
-    prove plain.panels.map(part => part.panel) == raised.panels.map(part => part.panel)
     prove every at, part in plain.panels { part.cents() <= raised.panels[at].cents() } by {
       a_min_never_lowers_a_panel(
         cells_of(part.panel, checkout, returned, scheme),

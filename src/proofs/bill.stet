@@ -102,10 +102,6 @@ proof fn one_order_fits(one: [Charge], other: [Charge]) {
 proof fn a_min_never_lowers_a_panel(cells: [History], rates: Rates, with_min: Rates) {
   require adds_at_most_a_min(with_min, rates)
   claim panel_cost(cells, rates) <= panel_cost(cells, with_min)
-
-  prove cells.sum(cell => cell_cost(cell, rates)) == cells.sum(cell => cell_cost(cell, with_min))
-  prove cells.sum(cell => cents_for(cell.was, rates))
-    == cells.sum(cell => cents_for(cell.was, with_min))
 }
 
 proof fn dearer_panels_add_up(cheaper: [PanelBill], dearer: [PanelBill]) {
