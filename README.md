@@ -63,15 +63,18 @@ If the checkout sheet is cut off after a whole code, the old damage that it lost
 the return sheet is, the damage that it lost is missed. Check the files before you bill anyone.
 
 ### The price list
-A line has a panel's code, and then one cell's price for each severity, lightest first. It may end
-with `max` and the cost of replacing the panel.
+A line has a panel's code, and then one cell's price for each severity, lightest first. After those
+it may have `min` and the least charge for the panel, and then `max` and the cost of replacing it.
+Either can be left out.
 
     # a cell's price: scuff, scratch, dent
-    LFD 12.50 25 60 max 400
-    *   10 20 45.05
+    LFD 12.50 25 60 min 90 max 400
+    *   10 20 45.05 min 75
 
-- `*` serves each panel that has no line of its own. Every panel needs prices, damaged or not.
+- `*` serves each panel that has no line of its own. Every panel needs prices, damaged or not. A
+  panel with a line of its own takes nothing from `*`, not even a `min` or a `max`.
 - A panel, or `*`, can have only one line, and no price can be lower than the one before it.
+- A `max` can equal its line's `min`, but can't be lower.
 - An amount is digits, optionally followed by a point and exactly two digits. So is an excess.
 - Capitals don't matter.
 
@@ -96,7 +99,8 @@ With `--prices`, the bill follows the report and a blank line. For the example a
       dent, was scratch: 1 x 35.00 = 35.00
     RB  Rear bumper
       scuff, new: 1 x 10.00 = 10.00
-    Total: 225.00
+      raised to 75.00
+    Total: 290.00
     Limited to the excess: 200.00
     To pay: 200.00
 
@@ -107,7 +111,14 @@ With `--prices`, the bill follows the report and a blank line. For the example a
   price of all its checkout damage, and never below zero. Each damaged cell counts once, at its
   worst, whether or not the return sheet repeats it. If that lowers the panel's sum, its lines end
   with one such as `limited to 150.00`.
-- The excess is shown only if it lowers the total.
+- If a panel's charges, for new and worse cells together, add up to less than its `min`, it costs
+  its `min`, and its lines end with one such as `raised to 75.00`. A panel whose charges add up to
+  0.00 isn't sent for repair, so it isn't raised.
+- **A `min` never takes a panel past what was left of its `max`.** With `min 90 max 400` and 360.00
+  of checkout damage, a scuff for 12.50 is only `raised to 40.00`. If the charges already reach
+  what was left, the panel isn't raised.
+- The total counts each panel at its raised or limited amount. The excess is shown only if it lowers
+  the total.
 
 Panels with a listed cell come in the specification's order, even if they cost nothing. A panel's
 lines run from the lightest severity now. Within one, `new` comes first, and then `was`, from the
@@ -142,8 +153,8 @@ and amounts of any size. Proved:
   code with a known panel and severity that lies on that panel's grid. Each word becomes one mark,
   in order, with the panel, cells and severity that were written.
 - **The price list.** It's accepted exactly when every line is valid, and every panel has a line of
-  its own or there's one for `*`. Each panel gets the prices and the `max` on that line, to the
-  cent.
+  its own or there's one for `*`. Each panel gets the prices, the `min` and the `max` on that line,
+  to the cent.
 - **Mistakes.** A sheet is refused in its first bad word or at its first forbidden character,
   whichever comes first. A specification or a price list with a bad line is refused on the first
   such line.
@@ -158,11 +169,13 @@ and amounts of any size. Proved:
   the price that the rules above give it, and no other cell is in any. A car with only old damage is
   charged nothing. Sheets that give each cell the same worst severities get the same bill, however
   their marks are ordered, split or repeated.
-- **The sums.** A line is its count times its price. A panel costs the sum of its lines, or what was
-  left of its `max` if that's less. The total is the sum of the panels, and the customer pays that,
-  or the excess if it's less.
-- **The bill's text.** It has every panel, line and total, in the order given above, and each limit
-  that lowers a sum. Each amount in it reads back as the same number of cents.
+- **The sums.** A line is its count times its price. A panel costs the sum of its lines, raised to
+  any `min` unless that sum is 0.00, or what was left of its `max` if that's less. The total is the
+  sum of the panels, and the customer pays that, or the excess if it's less.
+- **The least charge.** Giving panels a `min` never lowers the total, or what the customer pays. A
+  panel costs more than its lines only if it has a `min`, and then no more than that `min`.
+- **The bill's text.** It has every panel, line and total, in the order given above, and each raise
+  or limit that changes a sum. Each amount in it reads back as the same number of cents.
 - **The run.** Each file is used in its own role, and nothing is printed until both sheets and any
   price list have been accepted. With a valid command line, the exit code is 0 exactly when the
   comparison ran to its end. Then standard output got the whole report, the whole bill if there's a

@@ -39,6 +39,27 @@ test "the README's example" with scenarios {
   })
 }
 
+test "the README's bill" with scenarios {
+  expected = """
+    Charges
+    LFD  Left front door
+      dent, new: 3 x 60.00 = 180.00
+      dent, was scratch: 1 x 35.00 = 35.00
+    RB  Rear bumper
+      scuff, new: 1 x 10.00 = 10.00
+      raised to 75.00
+    Total: 290.00
+    Limited to the excess: 200.00
+    To pay: 200.00
+
+    """
+  with_tool(() => {
+    unpriced = run_command("out back spec").stdout
+    expect run_command("--prices prices --excess 200 out back spec")
+      == CommandResult { stdout: "{unpriced}\n{expected}" }
+  })
+}
+
 test "a bad code in either sheet stops the comparison, and nothing is printed" with scenarios {
   arguments = each("bad back spec", "out bad spec")
   with_tool(() => {
