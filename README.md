@@ -140,7 +140,8 @@ no report and no bill, just a message on standard error:
 
 ## What's proved and what's tested
 The proofs follow a run from the bytes of the files to the printed report and bill, for files, grids
-and amounts of any size. Proved:
+and amounts of any size. Apart from the first item, they assume that the run doesn't crash or hang.
+Proved:
 
 - **Words.** On a line with no forbidden character (a control character or bad UTF-8), everything
   but the spaces, tabs and note ends up in a word. Each word is whole, and has its true line and
@@ -158,35 +159,32 @@ and amounts of any size. Proved:
 - **Mistakes.** A sheet is refused in its first bad word or at its first forbidden character,
   whichever comes first. A specification or a price list with a bad line is refused on the first
   such line.
-- **The comparison.** It finds a return mark exactly when it has a cell that checkout didn't cover
-  at an equal or greater severity, and keeps the return sheet's order. It lists each such cell once
-  for that mark, and no other cell, with the worst severity that it had at checkout, or none if it
-  was clean. A car that comes back with only the marks that it left with has no new damage.
-- **The report.** It has an entry for each finding, in order, and then the true counts. An entry has
-  each of the finding's cells once, as `new`, or as `worse` with the name of what it was. Each code
-  and range in it reads back as the same cells.
+- **The comparison.** A return mark is reported exactly when it has a cell that checkout didn't
+  cover at an equal or greater severity. Each such cell is listed once for that mark, and no other
+  cell is. A car that comes back with only the marks that it left with has no new damage.
+- **The report.** It has an entry for each of those marks, in the return sheet's order, and then the
+  true counts. A listed cell is `new` if it was clean at checkout, and otherwise `worse`, with the
+  worst severity that it had. Each code and range that's printed names the right cells.
 - **The charges.** Each cell that the report lists is counted in exactly one line of the bill, at
   the price that the rules above give it, and no other cell is in any. A car with only old damage is
   charged nothing. Sheets that give each cell the same worst severities get the same bill, however
   their marks are ordered, split or repeated.
-- **The sums.** A line is its count times its price. A panel costs the sum of its lines, raised to
-  any `min` unless that sum is 0.00, or what was left of its `max` if that's less. The total is the
-  sum of the panels, and the customer pays that, or the excess if it's less.
+- **The sums.** A line is its count times its price, and a panel costs the sum of its lines. A sum
+  that's above 0.00 but below the panel's `min` is raised to it. Then the cost is limited to what
+  was left of the panel's `max`, even if that's below the `min`. The total is the sum of the panels,
+  and the customer pays that, or the excess if it's less.
 - **The least charge.** Giving panels a `min` never lowers the total, or what the customer pays. A
   panel costs more than its lines only if it has a `min`, and then no more than that `min`.
 - **The bill's text.** It has every panel, line and total, in the order given above, and each raise
-  or limit that changes a sum. Each amount in it reads back as the same number of cents.
-- **The run.** Each file is used in its own role, and nothing is printed until both sheets and any
-  price list have been accepted. With a valid command line, the exit code is 0 exactly when the
-  comparison ran to its end. Then standard output got the whole report, the whole bill if there's a
-  price list, and nothing else. It stops early only if a file can't be read or has a mistake, or the
-  output can't be written.
+  or limit that changes a sum. Each amount is printed exactly, to the cent.
+- **The run.** Once the command line has been accepted, each file keeps the role that it was given
+  there. No report or bill is printed until every file has been accepted. The exit code is 0 exactly
+  when the run finished. Then standard output got the whole report, the whole bill if there's a
+  price list, and nothing else. A run stops early only if a file can't be read or has a mistake, or
+  the output can't be written.
 
 Where the proofs stop:
 
-- Past the splitting into words, they're about runs that don't crash or hang. Indexes and arithmetic
-  there are checked at run time, and tests try damaged files, thousands of one-cell marks and a few
-  marks on the largest grid.
 - Nothing is proved about time or memory. Thousands of overlapping marks on one fine grid take
   minutes.
 - They trust Stet's library to read the command line and the files, and to print, and they rely on
@@ -194,9 +192,11 @@ Where the proofs stop:
 
 Only tested:
 
-- That the operands are taken in the order checkout, return, specification, and that the files are
-  checked in the order specification, price list, checkout, return.
-- That a bad `--excess`, or one without `--prices`, is refused.
+- That a run doesn't crash or hang after the files are split into words. The tests try damaged
+  files, thousands of one-cell marks and a few marks on the largest grid.
+- The command line: that a good one is accepted, with its files taken as checkout, return and
+  specification in that order, and that a bad `--excess`, or one without `--prices`, is refused.
+- That the files are checked in the order specification, price list, checkout, return.
 - Which character of a bad word is blamed, and which word of a bad line in the specification or the
   price list. Which panel is named as having no prices.
 - The wording of a mistake, and its way to standard error with the file's name, line and column.
