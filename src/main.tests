@@ -121,6 +121,69 @@ test "a severity's rank is its place in the specification, and not its number" w
   })
 }
 
+test "a scale whose numbers don't run one way gives no report or bill" with scenarios {
+  with_tool(() => {
+    write_file(
+      "spec",
+      """
+        panel LFD 4x3 Left front door
+        severity 1 scuff
+        severity 3 dent
+        severity 4 crack or hole
+        severity 2 scratch
+        """,
+    )
+    write_file("prices", "LFD 12.50 25 60 110 min 90 max 400\n")
+    write_file("out", "LFD:B2:3\n")
+    write_file("back", "LFD:B2:2\n")
+    expect run_command("--prices prices out back spec") == stopped(
+      1,
+      "spec: line 5, column 10: severity 2 comes after 4, but the numbers have to keep rising",
+    )
+
+    write_file(
+      "spec",
+      """
+        panel HD 6x4 Hood
+        severity 9 scuff
+        severity 10 scratch
+        severity D dent
+        severity  010 crack
+        """,
+    )
+    write_file("out", "")
+    write_file("back", "HD:A1:9\n")
+    expect run_command("out back spec")
+      == stopped(1, "spec: line 5, column 11: severity 010 is the same number as 10")
+  })
+}
+
+test "a scale may count down, and have other codes among its numbers" with scenarios {
+  with_tool(() => {
+    write_file(
+      "spec",
+      """
+        panel HD 6x4 Hood
+        severity 100 scuff
+        severity 10 scratch
+        severity X dent
+        severity 9 crack
+        """,
+    )
+    write_file("out", "HD:A1:10 HD:B1:9\n")
+    write_file("back", "HD:A1-B1:X\n")
+    expect run_command("out back spec") == CommandResult {
+      stdout: """
+        HD:A1-B1:X  Hood, dent (return sheet, line 1)
+          worse: A1 (was scratch)
+
+        New or worse: 1 of 1 return mark.
+
+        """,
+    }
+  })
+}
+
 test "a sheet given as the specification is refused" with scenarios {
   with_tool(() => {
     expect run_command("spec out back")
