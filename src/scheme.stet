@@ -14,6 +14,7 @@ pub data Severity { code: Text, name: Text }
 pub type Scheme { pub readonly panels: List<Panel>, pub readonly severities: List<Severity> }
   claim are_codes(@panels.map(panel => panel.code))
   claim are_codes(@severities.map(severity => severity.code))
+  claim run_one_way(@severities.map(severity => number_named(severity.code)))
 
 pub spec fn is_code(text: [u8]) -> Bool {
   text.size > 0 and every byte in text { byte is 'A'..='Z' | 'a'..='z' | '0'..='9' | '_' | '-' }
@@ -23,6 +24,29 @@ pub spec fn is_code(text: [u8]) -> Bool {
 spec fn are_codes(codes: [Text]) -> Bool {
   every at, code in codes {
     is_code(code) and every earlier in 0..at { not codes[earlier].equals_no_case_ascii(code) }
+  }
+}
+
+// The value of a code that's all digits.
+spec fn number_named(code: [u8]) -> Int? {
+  if code.size > 0 and every byte in code { '0' <= byte <= '9' } {
+    value_of_digits(code, 10)
+  } else {
+    none
+  }
+}
+
+// Each number is above all that come before it, or each is below them. So a scale's numbers never
+// disagree about which damage is worse.
+spec fn run_one_way(numbers: [Int?]) -> Bool { all_go(numbers, 1) or all_go(numbers, -1) }
+
+spec fn all_go(numbers: [Int?], direction: Int) -> Bool {
+  every at in 0..numbers.size {
+    every earlier in 0..at {
+      if numbers[earlier] is some(from) and numbers[at] is some(to) {
+        (to - from).sign() == direction
+      }
+    }
   }
 }
 
