@@ -23,10 +23,10 @@
 8. The bill adds up to the cent, and never passes what's left of a panel's `max`, or the excess.
 9. A panel with no `min` is never raised.
 10. A `min` never lowers a bill, and counts once for a panel, however many marks or lines it has.
+11. No report or bill comes from a scale whose numbers don't run one way.
 
 ## Other rules
-- A severity's rank comes only from its place in the specification file, even if its code is a
-  number.
+- A severity's code is a number however many digits it has, but not if it has a sign, as `-1` does.
 - Columns in messages count characters from 1. A tab is one character, and a byte-order mark is
   none.
 - Only the first mistake is reported. The files are checked in the order specification, price list,

@@ -39,6 +39,11 @@ Each line defines a panel or a severity, and there has to be at least one of eac
 - A panel has a code, a grid size and a name. The size is columns x rows, so `4x3` runs from A1 at
   the top left to D3 at the bottom right. After Z, the columns go on AA, AB and so on.
 - A severity has a code and a name. **List them from the lightest to the worst.**
+- The severities whose codes are all digits have to rise or fall all the way, by value, and the
+  first two settle which. Other codes are skipped, so `100`, `10`, `X`, `9` is a valid scale. The
+  first code that goes the other way, or equals the one before it as `010` does `10`, is a mistake.
+- **A scale that's wholly upside down goes unnoticed,** since it can't be told from one that counts
+  down. A severity's rank comes from its place in the file, and never from its number.
 - A code is made of the letters A to Z, digits, `-` and `_`. No two panels can share one, and nor
   can two severities.
 

@@ -2,6 +2,7 @@
 //
 //     panel LFD 4x3 Left front door
 //     severity S scratch
+import big { Nat }
 import ./grid { Cell, Coordinate }
 import ./source { Line, Mistake, Place, Word }
 
@@ -14,7 +15,7 @@ pub data Severity { code: Text, name: Text }
 pub type Scheme { pub readonly panels: List<Panel>, pub readonly severities: List<Severity> }
   claim are_codes(@panels.map(panel => panel.code))
   claim are_codes(@severities.map(severity => severity.code))
-  claim run_one_way(@severities.map(severity => number_named(severity.code)))
+  claim run_one_way(numbers_of(@severities))
 
 pub spec fn is_code(text: [u8]) -> Bool {
   text.size > 0 and every byte in text { byte is 'A'..='Z' | 'a'..='z' | '0'..='9' | '_' | '-' }
@@ -34,6 +35,10 @@ spec fn number_named(code: [u8]) -> Int? {
   } else {
     none
   }
+}
+
+spec fn numbers_of(severities: [Severity]) -> [Int?] {
+  severities.map(severity => number_named(severity.code))
 }
 
 // Each number is above all that come before it, or each is below them. So a scale's numbers never
@@ -68,6 +73,10 @@ spec fn begins_with(line: Line, keyword: [u8]) -> Bool {
 // Both kinds of definition have their code after the keyword, and end with a name.
 spec fn gives_code(line: Line, code: [u8]) -> Bool {
   line.words.size > 1 and line.words[1].text.equals_no_case_ascii(code)
+}
+
+spec fn number_given(line: Line) -> Int? {
+  if line.words.size > 1 { number_named(line.words[1].text) } else { none }
 }
 
 spec fn gives_name(line: Line, from: Size, name: [u8]) -> Bool {
@@ -117,7 +126,10 @@ spec fn is_valid_panel(line: Line, above: [Line]) -> Bool {
 }
 
 spec fn is_valid_severity(line: Line, above: [Line]) -> Bool {
-  line.words.size > 2 and has_new_code(line, "severity", above)
+  earlier = above.filter(each => begins_with(each, "severity"))
+  line.words.size > 2
+    and has_new_code(line, "severity", above)
+    and run_one_way(earlier.map(number_given) + [number_given(line)])
 }
 
 spec fn is_valid_line(line: Line, above: [Line]) -> Bool {
@@ -177,7 +189,7 @@ fn Scheme.add_line(edit self, line: Line, above: ProofOnly<[Line]>) {
   keyword = line.words.first() else return line.refuse_flaw()
   match keyword.text.lower_ascii() {
     "panel" => @panels.push(@parse_panel(line))
-    "severity" => @severities.push(@parse_severity(line))
+    "severity" => @severities.push(@parse_severity(line, above))
     else => fail keyword.mistake("expected 'panel' or 'severity'")
   }
 }
@@ -198,7 +210,10 @@ fn Scheme.parse_panel(self, line: Line) -> Panel {
   Panel { code, last_cell, name: name(line.words[3..]) }
 }
 
-fn Scheme.parse_severity(self, line: Line) -> Severity {
+fn Scheme.parse_severity(self, line: Line, above: ProofOnly<[Line]>) -> Severity {
+  proved require @is_defined_by(above)
+  claim succeeds == (line.flaw is none and is_valid_severity(line, above))
+  claim if succeeds { run_one_way(numbers_of(@severities + [result])) }
   claim if succeeds { defines_severity(line, result) and is_code(result.code) }
   claim if fails mistake { line.has(mistake) }
 
@@ -212,8 +227,59 @@ fn Scheme.parse_severity(self, line: Line) -> Severity {
   }
 
   code = parse_code(word)
+  spec earlier = above.filter(each => begins_with(each, "severity"))
+  prove every at, other in earlier {
+    number_given(other) == number_named(@severities[at].code)
+  } by {
+    same_number(other.words[1].text, @severities[at].code)
+  }
+
+  prove earlier.map(number_given) == numbers_of(@severities)
+  proof same_number(code, word.text)
+  @refuse_out_of_order(word)
   line.refuse_flaw()
   Severity { code, name: name(line.words[2..]) }
+}
+
+// Fails if the code is a number that can't come next on the scale. The numbers so far run one way,
+// so the last two show which.
+fn Scheme.refuse_out_of_order(self, code: Word) {
+  claim succeeds == run_one_way(numbers_of(@severities) + [number_named(code.text)])
+  claim if fails mistake { code.has(mistake) }
+
+  if not is_number(code.text) { return }
+  at = @severities.find_last_where(severity => is_number(severity.code)) else return
+  last = @severities[at].code
+  step = compare_numbers(code.text, last)
+  if step == 0 {
+    fail code.mistake("severity {code.text} is the same number as {last}")
+  }
+
+  earlier = @severities[..at].find_last_where(severity => is_number(severity.code)) else return
+  direction = compare_numbers(last, @severities[earlier].code)
+  if step != direction {
+    way = if direction > 0 { "rising" } else { "falling" }
+    fail code.mistake("severity {code.text} comes after {last}, but the numbers have to keep {way}")
+  }
+}
+
+fn is_number(code: Str) -> Bool {
+  claim result == (number_named(code) is not none)
+
+  code.size > 0 and code.bytes.all(byte => byte.is_digit())
+}
+
+// Returns -1, 0 or 1 as the first number is below, equal to or above the second, at any length.
+fn compare_numbers(first: Str, second: Str) -> Int {
+  claim number_named(first) is some(a)
+    and number_named(second) is some(b)
+    and result == (a - b).sign()
+
+  parse_number(first).compare(parse_number(second))
+}
+
+fn parse_number(digits: Str) -> Nat {
+  Nat.parse_decimal(digits, max_digits: digits.size) else panic("the code is all digits")
 }
 
 fn parse_code(word: Word) -> Text {
@@ -247,3 +313,10 @@ fn parse_size(word: Word) -> Cell {
 fn parse_count(digits: Str) -> Coordinate? { Coordinate.of(try digits.parse_digits(10)) }
 
 fn name(words: [Word]) -> Text { words.map(word => word.text).join(" ") }
+
+proof fn same_number(first: [u8], second: [u8]) {
+  require first.equals_no_case_ascii(second)
+  claim number_named(first) == number_named(second)
+
+  prove if number_named(first) is not none or number_named(second) is not none { first == second }
+}
