@@ -1,5 +1,5 @@
 // These tests run the real main on a simulated machine.
-import server/scenarios { CommandResult, run_command, start_command, write_file }
+import server/scenarios { CommandResult, main_host, run_command, start_command, write_file }
 
 const company: [u8] = embed "../examples/company.txt"
 const checkout: [u8] = embed "../examples/checkout.txt"
@@ -35,7 +35,8 @@ test "the README's example" with scenarios {
     """
   with_tool(() => {
     expect run_command("out back spec") == CommandResult { stdout: expected }
-    expect run_command("out out spec") == CommandResult { stdout: "No new damage.\n" }
+    write_file("back", checkout)
+    expect run_command("out back spec") == CommandResult { stdout: "No new damage.\n" }
   })
 }
 
@@ -203,6 +204,43 @@ test "the command line needs three files" with scenarios {
     expect run_command("out back").exit_code == 2
     expect run_command("out back spec more").exit_code == 2
     expect run_command("--help").stdout.contains("CHECKOUT RETURN SPEC")
+  })
+}
+
+test "one file as both sheets is a wrong command line, by any path" with scenarios {
+  options = each("", "--prices prices")
+  (first, second) = each(("back", "back"), ("./back", "back"), ("back", "/here/back"))
+  with_tool(() => {
+    expect run_command("{options} {first} {second} spec")
+      == stopped(2, "the two sheets, {first} and {second}, are the same file")
+  })
+}
+
+test "one file as both sheets is refused before any file is read" with scenarios {
+  with_tool(() => {
+    write_file("bad", "?")
+    expect run_command("--prices x bad bad x")
+      == stopped(2, "the two sheets, bad and bad, are the same file")
+  })
+}
+
+test "one file as both sheets gives no report, whichever call to the disk fails" with scenarios {
+  call = each(0..20)
+  with_tool(() => {
+    main_host().edit_disk(disk => { disk.failing_calls = [call] })
+    outcome = run_command("./back back spec")
+    expect outcome.exit_code == 2 and outcome.stdout == ""
+  })
+}
+
+test "a sheet that can't be looked at is still reported in its turn" with scenarios {
+  with_tool(() => {
+    write_file("bad", "?")
+    main_host().edit_disk(disk => { disk.denied = ["back"] })
+    expect run_command("out back bad").stderr.starts_with("newdamage: bad: line 1,")
+    expect run_command("bad back spec").stderr.starts_with("newdamage: bad: line 1,")
+    expect run_command("out back spec") == stopped(2, "back: access is denied")
+    expect run_command("x x spec") == stopped(2, "x: no such file or folder")
   })
 }
 
@@ -390,6 +428,13 @@ test "a car with no new damage gets a bill for nothing" with scenarios {
   })
 }
 
+test "two files with the same text are an unchanged car" with scenarios {
+  with_tool(() => {
+    expect run_priced("LFD:B2-C3:3\n", "LFD:B2-C3:3\n")
+      == CommandResult { stdout: "No new damage.\n\nCharges\nTotal: 0.00\nTo pay: 0.00\n" }
+  })
+}
+
 test "a panel below its min is raised to it" with scenarios {
   expected = """
     RB:A1-D1:1  Rear bumper, scuff (return sheet, line 2)
@@ -547,11 +592,12 @@ test "the price list is checked after the specification, and before the sheets" 
     write_file("bad1", "\n\n?")
     write_file("bad2", "\n?")
     write_file("bad3", "?")
-    expect run_command("--prices bad2 bad3 bad3 bad1").stderr
+    write_file("bad4", "?")
+    expect run_command("--prices bad2 bad3 bad4 bad1").stderr
       .starts_with("newdamage: bad1: line 3,")
-    expect run_command("--prices bad2 bad3 bad3 spec").stderr
+    expect run_command("--prices bad2 bad3 bad4 spec").stderr
       .starts_with("newdamage: bad2: line 2,")
-    expect run_command("--prices x bad3 bad3 spec") == stopped(2, "x: no such file or folder")
+    expect run_command("--prices x bad3 bad4 spec") == stopped(2, "x: no such file or folder")
     outcome = run_command("--prices prices out bad3 spec")
     expect outcome.stderr.starts_with("newdamage: bad3: line 1,") and outcome.stdout == ""
   })

@@ -39,6 +39,25 @@ diff /dev/null out
 expect_exit 2 "$PROGRAM" missing return spec
 expect_text err 'no such file or folder'
 
+# One file can't be both sheets, through either kind of link or as standard input.
+ln -s return soft
+ln return hard
+for other in soft hard /dev/stdin; do
+  expect_exit 2 "$PROGRAM" "$other" return spec < return
+  expect_text err 'same file'
+  diff /dev/null out
+done
+
+# Two pipes are two files.
+cat checkout | { cat return | expect_exit 0 "$PROGRAM" /dev/fd/3 /dev/stdin spec; } 3<&0
+diff expected out
+
+# A link that leads to itself can't be compared with the other sheet, but waits for its turn.
+ln -s loop loop
+expect_exit 1 "$PROGRAM" off-grid loop spec
+expect_exit 2 "$PROGRAM" checkout loop spec
+expect_text err 'loop: '
+
 if [ -w /dev/full ]; then
   expect_exit 3 sh -c '"$PROGRAM" checkout return spec > /dev/full'
   expect_text err 'the report is incomplete'
