@@ -119,6 +119,11 @@ fn run(options: Options) {
     if options.prices is some(list) { read_prices(file: list) returned _ }
   }
 
+  // Nor is anything printed unless the sheets are known to be two files.
+  claim before io.with_stdout(_) {
+    io.is_same_file(options.checkout.path(), options.returned.path()) returned false
+  }
+
   claim never uses Stdout except [io.with_stdout]
 
   // What's printed is the whole report, and the whole bill if there's a price list, with each file
