@@ -24,6 +24,7 @@
 9. A panel with no `min` is never raised.
 10. A `min` never lowers a bill, and counts once for a panel, however many marks or lines it has.
 11. No report or bill comes from a scale whose numbers don't run one way.
+12. No report or bill comes from one file as both sheets.
 
 ## Other rules
 - A severity's code is a number however many digits it has, but not if it has a sign, as `-1` does.
@@ -33,6 +34,9 @@
   checkout, return, and each from its top, a word at a time. A word with a control character, or a
   byte that isn't UTF-8, can't be read, so it's refused at that character whatever else is wrong
   with it. A wrong command line is refused before any file is read.
+- One pipe or device, even /dev/null, can't be both sheets either. A missing file that's named twice
+  is reported as missing. If the disk can't say whether the sheets are one file, the run stops as
+  for a file that can't be read, but only if no file has a mistake.
 - A panel, a cell or a severity on a sheet is judged only if it's whole. If it runs into a character
   that can't follow it, that character is blamed, as the letter O is in `HD:A10-B1O:2`.
 - These count as control characters too: Unicode's line and paragraph separators, its marks that

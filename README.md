@@ -7,7 +7,7 @@ that is new or worse. Given a price list, it prints the customer's bill too.
     out/newdamage examples/checkout.txt examples/return.txt examples/company.txt
 
 The files are the checkout sheet, the return sheet and the company's specification, in that order.
-That example prints:
+The sheets have to be two files, though they may have the same text. That example prints:
 
     LFD:B2-C3:3  Left front door, dent (return sheet, line 3)
       new:   C2, B3-C3
@@ -139,9 +139,14 @@ no report and no bill, just a message on standard error:
 |-|-|
 | 0 | The sheets were compared, whether or not there's new damage. |
 | 1 | A file has a mistake in it. |
-| 2 | The command line is wrong, as with a bad `--excess` or one without `--prices`, or a file can't be read. |
+| 2 | The command line is wrong, or a file can't be read. |
 | 3 | The report or the bill couldn't be written. |
 | 141 | The report was piped to a program that stopped reading. |
+
+The command line is wrong if, for example, it has:
+
+- a bad `--excess`, or one without `--prices`
+- one file as both sheets, even by two paths or through a link
 
 ## What's proved and what's tested
 The proofs follow a run from the bytes of the files to the printed report and bill, for files, grids

@@ -33,7 +33,19 @@ Options is cli.Cli {
 }
 
 // The ways that a run can fail. Each one holds the message for the user.
-type Failure = malformed(Text) | read_failed(Text) | write_failed(Text)
+type Failure = same_file(Text) | malformed(Text) | read_failed(Text) | write_failed(Text)
+
+// Fails if the two sheets are one file. If that can't be told, it returns the reason.
+fn refuse_same_file(checkout: cli.File, returned: cli.File) -> io.Error? {
+  is_same = io.is_same_file(checkout.path(), returned.path()) catch e { return e }
+  if is_same {
+    fail Failure.same_file(
+      "the two sheets, {checkout.text()} and {returned.text()}, are the same file"
+    )
+  }
+
+  none
+}
 
 fn read_file(file: cli.File) -> List<u8> {
   claim if succeeds {
@@ -157,20 +169,27 @@ fn run(options: Options) {
     }
   }
 
-  // It stops only for a file that can't be read or has a mistake, or a report that can't be
-  // written.
+  // It stops only for sheets that are one file or may be, a file that can't be read or has a
+  // mistake, or a report that can't be written.
   claim if fails {
-    read_scheme(options.specification) failed _
+    io.is_same_file(options.checkout.path(), options.returned.path()) returned true
+      or io.is_same_file(options.checkout.path(), options.returned.path()) failed _
+      or read_scheme(options.specification) failed _
       or (options.prices is some(list) and read_prices(file: list) failed _)
       or read_sheet(file: options.checkout) failed _
       or read_sheet(file: options.returned) failed _
       or print_report failed _
   }
 
+  doubt = refuse_same_file(options.checkout, options.returned)
   company = read_scheme(options.specification)
   price_list = if options.prices is some(file) { read_prices(file, company) } else { none }
   checkout = read_sheet(options.checkout, company)
   returned = read_sheet(options.returned, company)
+
+  // This waits until now, so that a sheet that can't be opened doesn't hide an earlier mistake.
+  if doubt is some(e) { fail Failure.read_failed(e.unquoted()) }
+
   var text = report.write(checkout, returned, company)
   if price_list is some(rates) {
     due = bill.work_out(checkout, returned, company, rates, options.excess)
@@ -201,7 +220,7 @@ fn main() -> u8 {
   run(options) catch failure {
     return match failure {
       :malformed(message) => report_error(1, message)
-      :read_failed(message) => report_error(2, message)
+      :same_file(message) | :read_failed(message) => report_error(2, message)
       :write_failed(message) => report_error(3, message)
     }
   }
