@@ -617,6 +617,24 @@ test "an excess has to be an amount, and needs a price list" with scenarios {
   })
 }
 
+test "an option that's given twice is a wrong command line" with scenarios {
+  (arguments, option) = each(
+    ("--prices prices --excess 100 --excess 200 out back spec", "--excess"),
+    ("--prices prices --excess 200 --excess 200 out back spec", "--excess"),
+    ("--prices prices --excess bad --excess 200 out back spec", "--excess"),
+    ("--prices prices --excess 200 --excess bad out back spec", "--excess"),
+    ("--excess=100 --prices prices out back spec --excess 200", "--excess"),
+    ("--prices x --prices prices out back spec", "--prices"),
+    ("--prices prices --prices prices out back spec", "--prices"),
+    ("--prices prices out back spec --prices=prices", "--prices"),
+  )
+  with_tool(() => {
+    outcome = run_command(arguments)
+    expect outcome.exit_code == 2 and outcome.stdout == ""
+    expect outcome.stderr.contains("{option} was given twice")
+  })
+}
+
 // The model below works one cell at a time from the spec's words, and shares no code with the
 // program. Its grids are small, so that generated marks often overlap.
 table ModelPanel | code: Str | title: Str {
