@@ -24,7 +24,7 @@
 9. A panel with no `min` is never raised.
 10. A `min` never lowers a bill, and counts once for a panel, however many marks or lines it has.
 11. No report or bill comes from a scale whose numbers don't run one way.
-12. No report or bill comes from one file as both sheets.
+12. No report or bill comes from one file as both sheets, or from an option given twice.
 
 ## Other rules
 - A severity's code is a number however many digits it has, but not if it has a sign, as `-1` does.

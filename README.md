@@ -146,6 +146,7 @@ no report and no bill, just a message on standard error:
 The command line is wrong if, for example, it has:
 
 - a bad `--excess`, or one without `--prices`
+- `--prices` or `--excess` twice, even with the same value
 - one file as both sheets, even by two paths or through a link
 
 ## What's proved and what's tested

@@ -216,7 +216,7 @@ fn main() -> u8 {
   claim not cli.read<Options>(_, _, _, _, _) returned _ or run called
   claim if cli.read<Options>(_, _, _, _, _) returned _ { (result == 0) == run returned _ }
 
-  options = cli.read<Options>("newdamage") catch e { return cli.report(e) }
+  options = cli.read<Options>("newdamage", reject_repeats: true) catch e { return cli.report(e) }
   run(options) catch failure {
     return match failure {
       :malformed(message) => report_error(1, message)
