@@ -185,6 +185,56 @@ test "a scale may count down, and have other codes among its numbers" with scena
   })
 }
 
+test "a scale that has a name twice gives no report or bill" with scenarios {
+  with_tool(() => {
+    write_file("spec", "panel HD 6x4 Hood\nseverity 1 grade #1\nseverity 2 grade #2\n")
+    write_file("prices", "* 10 20\n")
+    write_file("out", "HD:A1:1\n")
+    write_file("back", "HD:A1:2\n")
+    expect run_command("--prices prices out back spec")
+      == stopped(1, "spec: line 3, column 12: severity 1 is already named 'grade'")
+  })
+}
+
+test "two panels may share a name" with scenarios {
+  expected = """
+    LFD:D3:1  Front door, scuff (return sheet, line 1)
+      new:   D3
+
+    RFD:A1:1  Front door, scuff (return sheet, line 2)
+      new:   A1
+
+    New or worse: 2 of 2 return marks.
+
+    Charges
+    LFD  Front door
+      scuff, new: 1 x 12.50 = 12.50
+      raised to 40.00
+    RFD  Front door
+      scuff, new: 1 x 12.50 = 12.50
+      raised to 90.00
+    Total: 130.00
+    To pay: 130.00
+
+    """
+  with_tool(() => {
+    write_file(
+      "spec",
+      """
+        panel LFD 4x3 Front door
+        panel RFD 4x3 Front door
+        severity 1 scuff
+        severity 2 scratch
+        severity 3 dent
+        """,
+    )
+    write_file("prices", "* 12.50 25 60 min 90 max 400\n")
+    write_file("out", "LFD:A1-C2:3\n")
+    write_file("back", "LFD:D3:1\nRFD:A1:1\n")
+    expect run_command("--prices prices out back spec") == CommandResult { stdout: expected }
+  })
+}
+
 test "a sheet given as the specification is refused" with scenarios {
   with_tool(() => {
     expect run_command("spec out back")

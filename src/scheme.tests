@@ -86,6 +86,28 @@ test "a number that's out of order is reported ahead of a flaw later on its line
   expect refusal("severity 1 a\nseverity 01 {rest}").starts_with("line 2, column 10: severity 01")
 }
 
+test "a severity can't have the name of any before it, as the bill would print it" {
+  name = each("deep dent", "deep \t dent  ", "deep dent #2")
+  expect refusal("severity a deep  dent\nseverity B hole\nseverity C \t{name}")
+    == "line 3, column 13: severity A is already named 'deep dent'"
+}
+
+test "names that print differently are different, and a panel's doesn't count" {
+  name = each("Deep dent", "deep", "deepdent", "deep dent 2", "deep dent#2", "Hood")
+  expect refusal("panel HD 6x4 Hood\nseverity A deep dent\nseverity B {name}") == "accepted"
+}
+
+test "a repeated name is judged in its turn, and only if it's whole" {
+  (rest, start) = each(
+    ("1 dent", "column 10: severity 1 is defined twice"),
+    ("01 dent", "column 10: severity 01 is the same number"),
+    ("2 dent # \u{1}", "column 12: severity 1 is already named"),
+    ("2 dent \u{1}", "column 17: the control character"),
+    ("2 dent d\u{1}eep", "column 18: the control character"),
+  )
+  expect refusal("severity 1 dent\nseverity {rest}").starts_with("line 2, {start}")
+}
+
 test "a grid size is two numbers from 1 up" {
   size = each("0x3", "3x0", "3", "x3", "3x", "3x3x3", "-3x3", "+3x3", "3x99999999999999999999")
   expect refusal("panel HD {size} Hood")
