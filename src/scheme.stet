@@ -16,6 +16,7 @@ pub type Scheme { pub readonly panels: List<Panel>, pub readonly severities: Lis
   claim are_codes(@panels.map(panel => panel.code))
   claim are_codes(@severities.map(severity => severity.code))
   claim run_one_way(numbers_of(@severities))
+  claim have_own_names(@severities)
 
 pub spec fn is_code(text: [u8]) -> Bool {
   text.size > 0 and every byte in text { byte is 'A'..='Z' | 'a'..='z' | '0'..='9' | '_' | '-' }
@@ -25,6 +26,13 @@ pub spec fn is_code(text: [u8]) -> Bool {
 spec fn are_codes(codes: [Text]) -> Bool {
   every at, code in codes {
     is_code(code) and every earlier in 0..at { not codes[earlier].equals_no_case_ascii(code) }
+  }
+}
+
+// The report and the bill call a severity by its name alone, so no two may read the same.
+spec fn have_own_names(severities: [Severity]) -> Bool {
+  every at, severity in severities {
+    every earlier in 0..at { severities[earlier].name != severity.name }
   }
 }
 
