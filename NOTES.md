@@ -23,7 +23,7 @@
 8. The bill adds up to the cent, and never passes what's left of a panel's `max`, or the excess.
 9. A panel with no `min` is never raised.
 10. A `min` never lowers a bill, and counts once for a panel, however many marks or lines it has.
-11. No report or bill comes from a scale whose numbers don't run one way.
+11. No report or bill comes from a scale whose numbers don't run one way, or that has a name twice.
 12. No report or bill comes from one file as both sheets, or from an option given twice.
 
 ## Other rules
@@ -42,8 +42,8 @@
 - These count as control characters too: Unicode's line and paragraph separators, its marks that
   change the direction of text, and the private characters U+10FE80 to U+10FEFF.
 - A CR at the very end of a file ends its last line, as a CR LF would.
-- In a name, each run of spaces and tabs becomes one space. Two panels, or two severities, may have
-  the same name.
+- In a name, each run of spaces and tabs becomes one space. Capitals matter in names, so `Dent` and
+  `dent` are two.
 - A row number may have leading zeros, so B02 is B2. The report writes codes in capitals, without
   them.
 - An empty checkout sheet is a clean car, so every return mark counts as new.

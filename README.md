@@ -46,6 +46,8 @@ Each line defines a panel or a severity, and there has to be at least one of eac
   down. A severity's rank comes from its place in the file, and never from its number.
 - A code is made of the letters A to Z, digits, `-` and `_`. No two panels can share one, and nor
   can two severities.
+- No two severities can have exactly the same name, as the bill would print it. A note isn't part of
+  a name, so `grade #1` and `grade #2` are both `grade`. Two panels can share a name.
 
 ### A sheet
 A sheet is any number of damage codes, separated by spaces, tabs or line breaks.

@@ -138,6 +138,9 @@ spec fn is_valid_severity(line: Line, above: [Line]) -> Bool {
   line.words.size > 2
     and has_new_code(line, "severity", above)
     and run_one_way(earlier.map(number_given) + [number_given(line)])
+    and every other in earlier {
+      not gives_name(other, 2, line.words[2..].map(word => word.text).join(" "))
+    }
 }
 
 spec fn is_valid_line(line: Line, above: [Line]) -> Bool {
@@ -222,6 +225,7 @@ fn Scheme.parse_severity(self, line: Line, above: ProofOnly<[Line]>) -> Severity
   proved require @is_defined_by(above)
   claim succeeds == (line.flaw is none and is_valid_severity(line, above))
   claim if succeeds { run_one_way(numbers_of(@severities + [result])) }
+  claim if succeeds { have_own_names(@severities + [result]) }
   claim if succeeds { defines_severity(line, result) and is_code(result.code) }
   claim if fails mistake { line.has(mistake) }
 
@@ -245,8 +249,16 @@ fn Scheme.parse_severity(self, line: Line, above: ProofOnly<[Line]>) -> Severity
   prove earlier.map(number_given) == numbers_of(@severities)
   proof same_number(code, word.text)
   @refuse_out_of_order(word)
+
+  // A name that a flaw cuts short can't be judged, but a whole one comes before a flaw in its note.
+  if line.is_cut_short { line.refuse_flaw() }
+  severity = Severity { code, name: name(line.words[2..]) }
+  if @severities.first_where(other => other.name == severity.name) is some(namesake) {
+    fail line.words[2].mistake("severity {namesake.code} is already named '{severity.name}'")
+  }
+
   line.refuse_flaw()
-  Severity { code, name: name(line.words[2..]) }
+  severity
 }
 
 // Fails if the code is a number that can't come next on the scale. The numbers so far run one way,
