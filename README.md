@@ -64,11 +64,6 @@ A sheet is any number of damage codes, separated by spaces, tabs or line breaks.
 A range runs from its top left cell to its bottom right one, and a code has no spaces in it. For
 damage that isn't a rectangle, write several codes.
 
-**Swapped or cut-off sheets go unnoticed,** since a sheet has no heading and no closing word. With
-the sheets swapped, new damage is missed, and damage that was only noted at checkout counts as new.
-If the checkout sheet is cut off after a whole code, the old damage that it lost counts as new. If
-the return sheet is, the damage that it lost is missed. Check the files before you bill anyone.
-
 ### The price list
 A line has a panel's code, and then one cell's price for each severity, lightest first. After those
 it may have `min` and the least charge for the panel, and then `max` and the cost of replacing it.
@@ -86,6 +81,20 @@ Either can be left out.
 - Capitals don't matter.
 
 A mistake is given where its word begins, and a line that ends too soon at its last word.
+
+### Slips that go unnoticed
+**Check the files before you bill anyone.** They have no heading and no closing word, so each of
+these can give a wrong report or bill, with exit code 0:
+
+- **Swapped sheets.** New damage is missed, and damage that was only noted at checkout counts as
+  new.
+- **Another car's sheet.** It's accepted, and compared as if it were this car's.
+- **A sheet that's cut off after a whole code.** If it's the checkout sheet, the old damage that it
+  lost counts as new. If it's the return sheet, the damage that it lost is missed.
+- **A sheet that's cut off inside a code,** if what's left is still a code. On a scale from 1 to 10,
+  a checkout `HD:A1:10` becomes `HD:A1:1`, and the old damage is reported as worse.
+- **A price list that's cut off,** which can still be valid. `* 10 20 45 80 min 75 max 400`, cut
+  after `75`, bills 540.00 and not 400.00 for an empty checkout and return `LFD:A1-D3:3`.
 
 ## The report
 A return mark is left out only if every one of its cells was covered at checkout, on the same panel,
@@ -198,8 +207,8 @@ Proved:
 
 Where the proofs stop:
 
-- Nothing is proved about time or memory. Thousands of overlapping marks on one fine grid take
-  minutes.
+- Nothing is proved about time or memory. Hundreds of overlapping marks on one fine grid are
+  already slow. On a 1000x1000 grid, 900 a sheet have taken from 37 seconds to over a minute.
 - They trust Stet's library to read the command line and the files, and to print, and they rely on
   its claims about large numbers.
 
