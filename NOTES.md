@@ -1,11 +1,7 @@
 # Notes
 
 ## Open questions
-- What should a panel cost if its `min` is more than was left of its `max` at checkout? The ticket
-  for `min` says that the panel costs its `min`, but rule 8 says that it never passes what's left,
-  and the ticket doesn't lift that rule. So rule 8 wins: the panel is raised only as far as what's
-  left, and `raised to` gives that amount. With `min 90 max 400` and 360.00 of checkout damage, a
-  scuff for 12.50 is `raised to 40.00`. A panel whose charges already reach what's left isn't raised.
+None.
 
 ## Rules that always hold
 1. Nobody is billed for old damage. A cell is never listed if a checkout mark on the same panel
@@ -25,6 +21,8 @@
 10. A `min` never lowers a bill, and counts once for a panel, however many marks or lines it has.
 11. No report or bill comes from a scale whose numbers don't run one way, or that has a name twice.
 12. No report or bill comes from one file as both sheets, or from an option given twice.
+13. A `min` raises a panel only as far as what's left of its `max`, and `raised to` gives that
+    amount.
 
 ## Other rules
 - A severity's code is a number however many digits it has, but not if it has a sign, as `-1` does.
