@@ -172,6 +172,8 @@ Proved:
 - **The specification.** It's accepted exactly when every line is valid, and it has a panel and a
   severity. Each panel has the code, grid and name that were written, and each severity its code and
   name, with its place in the file as its rank. No two panels share a code, nor two severities.
+- **The scale.** In a specification that's accepted, the codes that are all digits rise or fall all
+  the way, and no two severities have the same name.
 - **Sheets.** A sheet is accepted exactly when it has no forbidden character, and every word is a
   code with a known panel and severity that lies on that panel's grid. Each word becomes one mark,
   in order, with the panel, cells and severity that were written.
@@ -200,25 +202,29 @@ Proved:
 - **The bill's text.** It has every panel, line and total, in the order given above, and each raise
   or limit that changes a sum. Each amount is printed exactly, to the cent.
 - **The run.** Once the command line has been accepted, each file keeps the role that it was given
-  there. No report or bill is printed until every file has been accepted. The exit code is 0 exactly
-  when the run finished. Then standard output got the whole report, the whole bill if there's a
-  price list, and nothing else. A run stops early only if a file can't be read or has a mistake, or
-  the output can't be written.
+  there. No report or bill is printed until the sheets have been found to be two files, and every
+  file has been accepted. The exit code is 0 exactly when the run finished. Then standard output got
+  the whole report, the whole bill if there's a price list, and nothing else. A run stops early only
+  if the sheets are one file or that can't be told, a file can't be read or has a mistake, or the
+  output can't be written.
 
 Where the proofs stop:
 
 - Nothing is proved about time or memory. Hundreds of overlapping marks on one fine grid are
   already slow. On a 1000x1000 grid, 900 a sheet have taken from 37 seconds to over a minute.
-- They trust Stet's library to read the command line and the files, and to print, and they rely on
-  its claims about large numbers.
+- They trust Stet's library to read the command line and the files, to tell whether two paths lead
+  to one file, and to print, and they rely on its claims about large numbers. The sheets' paths are
+  compared once, before the files are read.
 
 Only tested:
 
 - That a run doesn't crash or hang after the files are split into words. The tests try damaged
   files, thousands of one-cell marks and a few marks on the largest grid.
 - The command line: that a good one is accepted, with its files taken as checkout, return and
-  specification in that order, and that a bad `--excess`, or one without `--prices`, is refused.
-- That the files are checked in the order specification, price list, checkout, return.
+  specification in that order, and that a bad `--excess`, one without `--prices`, or an option
+  that's given twice, is refused.
+- That one file as both sheets is refused first, and that the files are then checked in the order
+  specification, price list, checkout, return.
 - Which character of a bad word is blamed, and which word of a bad line in the specification or the
   price list. Which panel is named as having no prices.
 - The wording of a mistake, and its way to standard error with the file's name, line and column.
