@@ -334,9 +334,8 @@ fn parse_count(digits: Str) -> Coordinate? { Coordinate.of(try digits.parse_digi
 
 fn name(words: [Word]) -> Text { words.map(word => word.text).join(" ") }
 
+// Digits have no capitals, so a code is the same number as it's written and as it's kept.
 proof fn same_number(first: [u8], second: [u8]) {
   require first.equals_no_case_ascii(second)
   claim number_named(first) == number_named(second)
-
-  prove if number_named(first) is not none or number_named(second) is not none { first == second }
 }

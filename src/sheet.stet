@@ -77,6 +77,7 @@ pub fn parse(lines: [Line], scheme: Scheme) -> List<Mark> {
 
   var marks = List<Mark>()
   for at, line in lines {
+    // Each word of the lines above has become one mark.
     invariant are_marks_of(marks, lines[..at].flat_map(above => above.words), scheme)
 
     marks.append(parse_line(line, scheme))
