@@ -43,14 +43,19 @@ fn ModelMark.has(self, column: Int, row: Int) -> Bool {
   columns.0 <= column <= columns.1 and rows.0 <= row <= rows.1
 }
 
-// Returns the ranges of the mark's cells whose worst severity at checkout was `was`, where 0 is no
-// damage. A range is a whole run of such cells in a row, repeated down as far as it goes.
+// Returns the code of the cell's worst severity, or 0 if it has no damage.
+fn model_worst(marks: [ModelMark], panel: ModelPanel, column: Int, row: Int) -> Int {
+  here = marks.filter(mark => mark.panel == panel and mark.has(column, row))
+  here.map(mark => mark.severity.code).max() else 0
+}
+
+// Returns the ranges of the mark's cells whose worst severity at checkout was `was`. A range is a
+// whole run of such cells in a row, repeated down as far as it goes.
 fn model_ranges(mark: ModelMark, before: [ModelMark], was: Int) -> List<Text> {
   var chosen = Set<(Int, Int)>()
   for row in 1..=3 {
     for column in 1..=4 {
-      here = before.filter(other => other.panel == mark.panel and other.has(column, row))
-      worst = here.map(other => other.severity.code).max() else 0
+      worst = model_worst(before, mark.panel, column, row)
       if mark.has(column, row) and worst == was { chosen.add((column, row)) }
     }
   }
@@ -110,15 +115,6 @@ fn model_report(before: [ModelMark], after: [ModelMark]) -> Text {
   text
 }
 
-test "the whole report matches the model" (before: List<ModelMark>, after: List<ModelMark>)
-    with scenarios {
-  with_tool(() => {
-    write_file("out", before.map(mark => mark.code()).join(" "))
-    write_file("back", after.map(mark => mark.code()).join("\n"))
-    expect run_command("out back spec") == CommandResult { stdout: model_report(before, after) }
-  })
-}
-
 // Amounts are in steps of 55 cents, so that a sum often lands exactly on a limit.
 const model_step = 55
 
@@ -143,11 +139,6 @@ fn ModelRates.line(self, panel: Str) -> Text {
 }
 
 fn model_amount(cents: Int) -> Text { "{cents / 100}.{(cents % 100).zero_pad(2)}" }
-
-fn model_worst(marks: [ModelMark], panel: ModelPanel, column: Int, row: Int) -> Int {
-  here = marks.filter(mark => mark.panel == panel and mark.has(column, row))
-  here.map(mark => mark.severity.code).max() else 0
-}
 
 // Returns the panel's part of the bill, and what it comes to.
 fn model_panel_bill(
@@ -191,30 +182,53 @@ fn model_panel_bill(
   (text, due)
 }
 
+// The right door has a line of its own in the price list, and the left one is served by `*`.
+fn model_bill(
+  before: [ModelMark],
+  after: [ModelMark],
+  own: ModelRates,
+  others: ModelRates,
+  excess: Int?,
+) -> Text {
+  (left_text, left_cost) = model_panel_bill(:left, before, after, others)
+  (right_text, right_cost) = model_panel_bill(:right, before, after, own)
+  var due = left_cost + right_cost
+  var text = "Charges\n{left_text}{right_text}Total: {model_amount(due)}\n"
+  if excess is some(most) and most < due {
+    text += "Limited to the excess: {model_amount(most)}\n"
+    due = most
+  }
+
+  text + "To pay: {model_amount(due)}\n"
+}
+
+fn write_sheets(before: [ModelMark], after: [ModelMark]) {
+  write_file("out", before.map(mark => mark.code()).join(" "))
+  write_file("back", after.map(mark => mark.code()).join("\n"))
+}
+
+test "the whole report matches the model" (before: List<ModelMark>, after: List<ModelMark>)
+    with scenarios {
+  with_tool(() => {
+    write_sheets(before, after)
+    expect run_command("out back spec") == CommandResult { stdout: model_report(before, after) }
+  })
+}
+
 test "the whole bill matches the model" (
   before: List<ModelMark>,
   after: List<ModelMark>,
   own: ModelRates,
   others: ModelRates,
-  excess: ModelLimit?,
+  excess_steps: ModelLimit?,
 ) with scenarios {
-  (left_text, left_cost) = model_panel_bill(:left, before, after, others)
-  (right_text, right_cost) = model_panel_bill(:right, before, after, own)
-  var due = left_cost + right_cost, option = ""
-  var expected = "Charges\n{left_text}{right_text}Total: {model_amount(due)}\n"
-  if excess is some(steps) {
-    most = steps * model_step
-    option = "--excess {model_amount(most)}"
-    if most < due { expected += "Limited to the excess: {model_amount(most)}\n" }
-    due = min(due, most)
-  }
-
-  expected += "To pay: {model_amount(due)}\n"
+  excess = excess_steps.map(steps => steps * model_step)
+  option = if excess is some(most) { "--excess {model_amount(most)}" } else { "" }
+  expected = "{model_report(before, after)}\n{model_bill(before, after, own, others, excess)}"
   with_tool(() => {
     write_file("prices", others.line("*") + own.line("RFD"))
-    write_file("out", before.map(mark => mark.code()).join(" "))
-    write_file("back", after.map(mark => mark.code()).join("\n"))
+    write_sheets(before, after)
     expect run_command("--prices prices {option} out back spec")
-      == CommandResult { stdout: "{model_report(before, after)}\n{expected}" }
+      == CommandResult { stdout: expected }
   })
 }
