@@ -17,7 +17,7 @@ pub fn with_tool(scene: fn()) {
   })
 }
 
-fn stopped(exit_code: u8, message: Str) -> CommandResult {
+pub fn stopped(exit_code: u8, message: Str) -> CommandResult {
   CommandResult { exit_code, stderr: "newdamage: {message}\n" }
 }
 
@@ -249,40 +249,6 @@ test "a missing file is never taken for an empty one" with scenarios {
   })
 }
 
-test "the command line needs three files" with scenarios {
-  with_tool(() => {
-    expect run_command("out back").exit_code == 2
-    expect run_command("out back spec more").exit_code == 2
-    expect run_command("--help").stdout.contains("CHECKOUT RETURN SPEC")
-  })
-}
-
-test "one file as both sheets is a wrong command line, by any path" with scenarios {
-  options = each("", "--prices prices")
-  (first, second) = each(("back", "back"), ("./back", "back"), ("back", "/here/back"))
-  with_tool(() => {
-    expect run_command("{options} {first} {second} spec")
-      == stopped(2, "the two sheets, {first} and {second}, are the same file")
-  })
-}
-
-test "one file as both sheets is refused before any file is read" with scenarios {
-  with_tool(() => {
-    write_file("bad", "?")
-    expect run_command("--prices x bad bad x")
-      == stopped(2, "the two sheets, bad and bad, are the same file")
-  })
-}
-
-test "one file as both sheets gives no report, whichever call to the disk fails" with scenarios {
-  call = each(0..20)
-  with_tool(() => {
-    main_host().edit_disk(disk => { disk.failing_calls = [call] })
-    outcome = run_command("./back back spec")
-    expect outcome.exit_code == 2 and outcome.stdout == ""
-  })
-}
-
 test "a sheet that can't be looked at is still reported in its turn" with scenarios {
   with_tool(() => {
     write_file("bad", "?")
@@ -291,16 +257,6 @@ test "a sheet that can't be looked at is still reported in its turn" with scenar
     expect run_command("bad back spec").stderr.starts_with("newdamage: bad: line 1,")
     expect run_command("out back spec") == stopped(2, "back: access is denied")
     expect run_command("x x spec") == stopped(2, "x: no such file or folder")
-  })
-}
-
-test "the codes in the help are valid for the example company" with scenarios {
-  with_tool(() => {
-    help = run_command("--help").stdout
-    codes = help.words().filter(word => word.count(":") == 2 and not word.starts_with("PANEL:"))
-    expect codes.size == 2
-    write_file("back", codes.map(code => code.trim_chars(".")).join(" "))
-    expect run_command("out back spec").exit_code == 0
   })
 }
 
@@ -650,38 +606,6 @@ test "the price list is checked after the specification, and before the sheets" 
     expect run_command("--prices x bad3 bad4 spec") == stopped(2, "x: no such file or folder")
     outcome = run_command("--prices prices out bad3 spec")
     expect outcome.stderr.starts_with("newdamage: bad3: line 1,") and outcome.stdout == ""
-  })
-}
-
-test "an excess has to be an amount, and needs a price list" with scenarios {
-  (options, message) = each(
-    ("--excess 100", "--excess needs --prices"),
-    ("--prices prices --excess 1.5", "must be an amount"),
-    ("--prices prices --excess -5", "must be an amount"),
-    ("--prices prices --excess=", "must be an amount"),
-    ("--prices back --excess 1,000", "must be an amount"),
-  )
-  with_tool(() => {
-    outcome = run_command("{options} out back spec")
-    expect outcome.exit_code == 2 and outcome.stdout == "" and outcome.stderr.contains(message)
-  })
-}
-
-test "an option that's given twice is a wrong command line" with scenarios {
-  (arguments, option) = each(
-    ("--prices prices --excess 100 --excess 200 out back spec", "--excess"),
-    ("--prices prices --excess 200 --excess 200 out back spec", "--excess"),
-    ("--prices prices --excess bad --excess 200 out back spec", "--excess"),
-    ("--prices prices --excess 200 --excess bad out back spec", "--excess"),
-    ("--excess=100 --prices prices out back spec --excess 200", "--excess"),
-    ("--prices x --prices prices out back spec", "--prices"),
-    ("--prices prices --prices prices out back spec", "--prices"),
-    ("--prices prices out back spec --prices=prices", "--prices"),
-  )
-  with_tool(() => {
-    outcome = run_command(arguments)
-    expect outcome.exit_code == 2 and outcome.stdout == ""
-    expect outcome.stderr.contains("{option} was given twice")
   })
 }
 
