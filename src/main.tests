@@ -1,11 +1,11 @@
-// These tests run the real main on a simulated machine.
-import server/scenarios { CommandResult, main_host, run_command, start_command, write_file }
-import ./end_to_end/bills { run_priced }
+// Runs the real main on a simulated machine. This file has README.md's examples, and the helpers
+// for end_to_end/, which has a file of such tests for each subject.
+import server/scenarios { CommandResult, run_command, start_command, write_file }
 
-const company: [u8] = embed "../examples/company.txt"
-const checkout: [u8] = embed "../examples/checkout.txt"
-const returned: [u8] = embed "../examples/return.txt"
-const example_prices: [u8] = embed "../examples/prices.txt"
+pub const company: [u8] = embed "../examples/company.txt"
+pub const checkout: [u8] = embed "../examples/checkout.txt"
+pub const returned: [u8] = embed "../examples/return.txt"
+pub const example_prices: [u8] = embed "../examples/prices.txt"
 
 // Runs a test's commands on a machine that starts with the example files.
 pub fn with_tool(scene: fn()) {
@@ -62,164 +62,10 @@ test "the README's bill" with scenarios {
   })
 }
 
-test "a bad code in either sheet stops the comparison, and nothing is printed" with scenarios {
-  arguments = each("bad back spec", "out bad spec")
-  with_tool(() => {
-    write_file("bad", "RF:A1:4\nRF:A2:4  LFD:B2-E3:3\n")
-    expect run_command(arguments)
-      == stopped(1, "bad: line 2, column 17: E3 is off the grid of LFD, which runs from A1 to D3")
-    write_file("bad", "RF:A1:4\nRF:A2")
-    expect run_command(arguments)
-      == stopped(1, "bad: line 2, column 6: expected ':' and a severity, but the code ends")
-  })
-}
-
-test "a bad cell on line 1 is reported ahead of a bad character on line 3" with scenarios {
-  character: List<u8> = each([1], [0xe9])
-  with_tool(() => {
-    write_file("out", concat(["LFD:E3:3\nRF:A1:4\n", character]))
-    expect run_command("out back spec")
-      == stopped(1, "out: line 1, column 5: E3 is off the grid of LFD, which runs from A1 to D3")
-  })
-}
-
-test "a stray character is blamed, and not the half of a part that comes before it" with scenarios {
-  (code, column, message) = each(
-    ("L\u{200b}FD:A1:DENT", 2, "expected ':' after the panel, but found U+200B"),
-    ("LFD:A0\u{200b}1:DENT", 7, "expected ':' and a severity, but found U+200B"),
-    ("LFD:A10-B1O:DENT", 11, "expected ':' and a severity, but found 'O'"),
-    ("LFD:A1:DE\u{ad}NT", 10, "expected a space after the severity, but found U+00AD"),
-  )
-  with_tool(() => {
-    write_file("spec", "panel LFD 4x12 Left front door\nseverity DENT dent\n")
-    write_file("out", code)
-    expect run_command("out back spec") == stopped(1, "out: line 1, column {column}: {message}")
-  })
-}
-
-test "the files are checked in the order specification, checkout, return" with scenarios {
-  with_tool(() => {
-    write_file("bad1", "\n\n?")
-    write_file("bad2", "\n?")
-    write_file("bad3", "?")
-    expect run_command("bad2 bad3 bad1").stderr.starts_with("newdamage: bad1: line 3,")
-    expect run_command("bad2 bad3 spec").stderr.starts_with("newdamage: bad2: line 2,")
-    expect run_command("bad2 missing spec").stderr.starts_with("newdamage: bad2: line 2,")
-  })
-}
-
-test "a sheet given as the specification is refused" with scenarios {
-  with_tool(() => {
-    expect run_command("spec out back")
-      == stopped(1, "back: line 2, column 1: expected 'panel' or 'severity'")
-  })
-}
-
-test "a missing file is never taken for an empty one" with scenarios {
-  arguments = each("x back spec", "out x spec", "out back x")
-  with_tool(() => {
-    expect run_command(arguments) == stopped(2, "x: no such file or folder")
-  })
-}
-
-test "a sheet that can't be looked at is still reported in its turn" with scenarios {
-  with_tool(() => {
-    write_file("bad", "?")
-    main_host().edit_disk(disk => { disk.denied = ["back"] })
-    expect run_command("out back bad").stderr.starts_with("newdamage: bad: line 1,")
-    expect run_command("bad back spec").stderr.starts_with("newdamage: bad: line 1,")
-    expect run_command("out back spec") == stopped(2, "back: access is denied")
-    expect run_command("x x spec") == stopped(2, "x: no such file or folder")
-  })
-}
-
 test "a reader that goes away ends the tool with 141" with scenarios {
   with_tool(() => {
     process = start_command("out back spec")
     process.close_output()
     expect process.wait_for_exit(1m) == 141
-  })
-}
-
-test "a mistake in the price list stops the run, and nothing is printed" with scenarios {
-  (list, message) = each(
-    (
-      "* 10 20 45\nLFD 12.50 60 25\n",
-      "line 2, column 14: 25.00 is lower than the price before it, 60.00",
-    ),
-    ("* 10 20.5 45\n", "line 1, column 6: expected the price for scratch, as in 12 or 12.50"),
-    (
-      "HD 10 20 45\nRB 10 20 45\n",
-      "line 1, column 1: panel LFD has no prices, and there's no line for '*'",
-    ),
-    (
-      "* 10 20 45\nLFD 12.50 25 60 min 90 max 89.99\n",
-      "line 2, column 28: 89.99 is lower than this line's min, 90.00",
-    ),
-    ("* 10 20 45 min 75 min 80\n", "line 1, column 19: expected 'max' or the end of the line"),
-    (
-      "* 10 20 45 min max 400\n",
-      "line 1, column 16: expected the least charge for the panel, as in 12 or 12.50",
-    ),
-  )
-  with_tool(() => {
-    expect run_priced("", "HD:A1:1\n", list) == stopped(1, "prices: {message}")
-  })
-}
-
-test "the price list is checked after the specification, and before the sheets" with scenarios {
-  with_tool(() => {
-    write_file("bad1", "\n\n?")
-    write_file("bad2", "\n?")
-    write_file("bad3", "?")
-    write_file("bad4", "?")
-    expect run_command("--prices bad2 bad3 bad4 bad1").stderr
-      .starts_with("newdamage: bad1: line 3,")
-    expect run_command("--prices bad2 bad3 bad4 spec").stderr
-      .starts_with("newdamage: bad2: line 2,")
-    expect run_command("--prices x bad3 bad4 spec") == stopped(2, "x: no such file or folder")
-    outcome = run_command("--prices prices out bad3 spec")
-    expect outcome.stderr.starts_with("newdamage: bad3: line 1,") and outcome.stdout == ""
-  })
-}
-
-// Changes one byte of one file, or cuts the file off there.
-test "a damaged file gives a report or a located mistake, and never both" (
-  which: u8,
-  position: u16,
-  new_byte: u8?,
-) with scenarios {
-  (name, original) = [("out", checkout), ("back", returned), ("spec", company)][which % 3]
-  var damaged = copy original
-  index = Int(position) % damaged.size
-  if new_byte is some(byte) { damaged[index] = byte } else { damaged.truncate(index) }
-  with_tool(() => {
-    write_file(name, damaged)
-    outcome = run_command("out back spec")
-    if outcome.exit_code == 0 {
-      expect outcome.stderr == "" and outcome.stdout != ""
-    } else {
-      expect outcome.exit_code == 1 and outcome.stdout == ""
-      expect outcome.stderr.contains(": line ") and outcome.stderr.contains(", column ")
-    }
-  })
-}
-
-test "a damaged price list gives a bill or a located mistake, and never both" (
-  position: u16,
-  new_byte: u8?,
-) with scenarios {
-  var damaged = copy example_prices
-  index = Int(position) % damaged.size
-  if new_byte is some(byte) { damaged[index] = byte } else { damaged.truncate(index) }
-  with_tool(() => {
-    write_file("prices", damaged)
-    outcome = run_command("--prices prices out back spec")
-    if outcome.exit_code == 0 {
-      expect outcome.stderr == "" and outcome.stdout.contains("\nTo pay: ")
-    } else {
-      expect outcome.exit_code == 1 and outcome.stdout == ""
-      expect outcome.stderr.starts_with("newdamage: prices: line ")
-    }
   })
 }
