@@ -78,30 +78,25 @@ test "a missing file is never taken for an empty one" with scenarios {
   })
 }
 
-test "the files are checked in the order specification, checkout, return" with scenarios {
-  with_tool(() => {
-    write_file("bad1", "\n\n?")
-    write_file("bad2", "\n?")
-    write_file("bad3", "?")
-    expect run_command("bad2 bad3 bad1").stderr.starts_with("newdamage: bad1: line 3,")
-    expect run_command("bad2 bad3 spec").stderr.starts_with("newdamage: bad2: line 2,")
-    expect run_command("bad2 missing spec").stderr.starts_with("newdamage: bad2: line 2,")
-  })
-}
-
-test "the price list is checked after the specification, and before the sheets" with scenarios {
+test "the files are checked in the order specification, price list, checkout, return"
+    with scenarios {
+  (arguments, exit_code, start) = each(
+    ("bad2 bad3 bad1", 1, "bad1: line 3,"),
+    ("bad2 bad3 spec", 1, "bad2: line 2,"),
+    ("bad2 missing spec", 1, "bad2: line 2,"),
+    ("--prices bad2 bad3 bad4 bad1", 1, "bad1: line 3,"),
+    ("--prices bad2 bad3 bad4 spec", 1, "bad2: line 2,"),
+    ("--prices missing bad3 bad4 spec", 2, "missing: no such file or folder\n"),
+    ("--prices prices out bad3 spec", 1, "bad3: line 1,"),
+  )
   with_tool(() => {
     write_file("bad1", "\n\n?")
     write_file("bad2", "\n?")
     write_file("bad3", "?")
     write_file("bad4", "?")
-    expect run_command("--prices bad2 bad3 bad4 bad1").stderr
-      .starts_with("newdamage: bad1: line 3,")
-    expect run_command("--prices bad2 bad3 bad4 spec").stderr
-      .starts_with("newdamage: bad2: line 2,")
-    expect run_command("--prices x bad3 bad4 spec") == stopped(2, "x: no such file or folder")
-    outcome = run_command("--prices prices out bad3 spec")
-    expect outcome.stderr.starts_with("newdamage: bad3: line 1,") and outcome.stdout == ""
+    outcome = run_command(arguments)
+    expect outcome.exit_code == exit_code and outcome.stdout == ""
+    expect outcome.stderr.starts_with("newdamage: {start}") and outcome.stderr.count("\n") == 1
   })
 }
 
@@ -116,43 +111,30 @@ test "a sheet that can't be looked at is still reported in its turn" with scenar
   })
 }
 
-// Changes one byte of one file, or cuts the file off there.
-test "a damaged file gives a report or a located mistake, and never both" (
-  which: u8,
+// Changes one byte of one file, or cuts the file off there. The mistake that a damaged
+// specification causes may be in a sheet, so any file may be blamed for it.
+test "a damaged file gives an answer or a located mistake, and never both" (
   position: u16,
   new_byte: u8?,
 ) with scenarios {
-  (name, original) = [("out", checkout), ("back", returned), ("spec", company)][which % 3]
+  (name, original, options, answer, blamed) = each(
+    ("out", checkout, "", "\n", "out: line "),
+    ("back", returned, "", "\n", "back: line "),
+    ("spec", company, "", "\n", ""),
+    ("prices", example_prices, "--prices prices", "\nTo pay: ", "prices: line "),
+  )
   var damaged = copy original
   index = Int(position) % damaged.size
   if new_byte is some(byte) { damaged[index] = byte } else { damaged.truncate(index) }
   with_tool(() => {
     write_file(name, damaged)
-    outcome = run_command("out back spec")
+    outcome = run_command("{options} out back spec")
     if outcome.exit_code == 0 {
-      expect outcome.stderr == "" and outcome.stdout != ""
+      expect outcome.stderr == "" and outcome.stdout.contains(answer)
     } else {
       expect outcome.exit_code == 1 and outcome.stdout == ""
+      expect outcome.stderr.starts_with("newdamage: {blamed}")
       expect outcome.stderr.contains(": line ") and outcome.stderr.contains(", column ")
-    }
-  })
-}
-
-test "a damaged price list gives a bill or a located mistake, and never both" (
-  position: u16,
-  new_byte: u8?,
-) with scenarios {
-  var damaged = copy example_prices
-  index = Int(position) % damaged.size
-  if new_byte is some(byte) { damaged[index] = byte } else { damaged.truncate(index) }
-  with_tool(() => {
-    write_file("prices", damaged)
-    outcome = run_command("--prices prices out back spec")
-    if outcome.exit_code == 0 {
-      expect outcome.stderr == "" and outcome.stdout.contains("\nTo pay: ")
-    } else {
-      expect outcome.exit_code == 1 and outcome.stdout == ""
-      expect outcome.stderr.starts_with("newdamage: prices: line ")
     }
   })
 }
