@@ -2,6 +2,7 @@
 import server/scenarios { main_host, run_command, write_file }
 import ../main { checkout, company, example_prices, returned, stopped, with_tool }
 import ./bills { run_priced }
+import ./reports { run_unpriced, wide_company }
 
 test "a bad code in either sheet stops the comparison, and nothing is printed" with scenarios {
   arguments = each("bad back spec", "out bad spec")
@@ -12,6 +13,17 @@ test "a bad code in either sheet stops the comparison, and nothing is printed" w
     write_file("bad", "RF:A1:4\nRF:A2")
     expect run_command(arguments)
       == stopped(1, "bad: line 2, column 6: expected ':' and a severity, but the code ends")
+  })
+}
+
+test "a bad code on the return sheet gives no bill either" with scenarios {
+  with_tool(() => {
+    write_file("back", "HD:A1:3\nRF:A10-B1O:2\n")
+    write_file("spec", wide_company)
+    write_file("out", "HD:A1:1\n")
+    write_file("prices", "* 10 20 45.05\n")
+    expect run_command("--prices prices out back spec")
+      == stopped(1, "back: line 2, column 10: expected ':' and a severity, but found 'O'")
   })
 }
 
@@ -97,6 +109,14 @@ test "the files are checked in the order specification, price list, checkout, re
     outcome = run_command(arguments)
     expect outcome.exit_code == exit_code and outcome.stdout == ""
     expect outcome.stderr.starts_with("newdamage: {start}") and outcome.stderr.count("\n") == 1
+  })
+}
+
+test "of two bad sheets, checkout is reported, even if the other's mistake is on an earlier line"
+    with scenarios {
+  with_tool(() => {
+    expect run_unpriced("HD:A1:1\nHD:A2:1  LFD:B2-E3:3\n", "HD:A1\n")
+      == stopped(1, "out: line 2, column 17: E3 is off the grid of LFD, which runs from A1 to D3")
   })
 }
 

@@ -168,6 +168,23 @@ test "a car with no new damage gets a bill for nothing" with scenarios {
   })
 }
 
+test "sheets with no marks are pointed out ahead of a bill for nothing" with scenarios {
+  expected = """
+    No new damage.
+    The checkout sheet has no marks.
+    The return sheet has no marks.
+
+    Charges
+    Total: 0.00
+    To pay: 0.00
+
+    """
+  with_tool(() => {
+    expect run_priced("", "# to do\n", list: "* 10 20 45.05\n")
+      == CommandResult { stdout: expected }
+  })
+}
+
 test "two files with the same text are an unchanged car" with scenarios {
   with_tool(() => {
     expect run_priced("LFD:B2-C3:3\n", "LFD:B2-C3:3\n")

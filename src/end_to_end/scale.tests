@@ -90,3 +90,13 @@ test "a scale that has a name twice gives no report or bill" with scenarios {
       == stopped(1, "spec: line 3, column 12: severity 1 is already named 'grade'")
   })
 }
+
+test "a repeated name is reported ahead of a control character in its note" with scenarios {
+  with_tool(() => {
+    write_file("spec", "panel HD 6x4 Hood\nseverity 1 dent\nseverity 2 dent # \u{1}\n")
+    write_file("out", "")
+    write_file("back", "HD:A1:1\n")
+    expect run_command("out back spec")
+      == stopped(1, "spec: line 3, column 12: severity 1 is already named 'dent'")
+  })
+}
