@@ -2,14 +2,12 @@
 //
 //     panel LFD 4x3 Left front door
 //     severity S scratch
-import big { Nat }
 import ./grid { Cell, Coordinate }
+import ./scale { Severity, have_own_names, number_named, numbers_of, run_one_way, same_number }
 import ./source { Line, Mistake, Place, Word }
 
 // The grid runs from A1 to the last cell.
 pub data Panel { code: Text, last_cell: Cell, name: Text }
-
-pub data Severity { code: Text, name: Text }
 
 // Codes are kept in capitals. The severities run from the lightest to the worst.
 pub type Scheme { pub readonly panels: List<Panel>, pub readonly severities: List<Severity> }
@@ -26,40 +24,6 @@ pub spec fn is_code(text: [u8]) -> Bool {
 spec fn are_codes(codes: [Text]) -> Bool {
   every at, code in codes {
     is_code(code) and every earlier in 0..at { not codes[earlier].equals_no_case_ascii(code) }
-  }
-}
-
-// The report and the bill call a severity by its name alone, so no two may read the same.
-spec fn have_own_names(severities: [Severity]) -> Bool {
-  every at, severity in severities {
-    every earlier in 0..at { severities[earlier].name != severity.name }
-  }
-}
-
-// The value of a code that's all digits.
-spec fn number_named(code: [u8]) -> Int? {
-  if code.size > 0 and every byte in code { '0' <= byte <= '9' } {
-    value_of_digits(code, 10)
-  } else {
-    none
-  }
-}
-
-spec fn numbers_of(severities: [Severity]) -> [Int?] {
-  severities.map(severity => number_named(severity.code))
-}
-
-// Each number is above all that come before it, or each is below them. So a scale's numbers never
-// disagree about which damage is worse.
-spec fn run_one_way(numbers: [Int?]) -> Bool { all_go(numbers, 1) or all_go(numbers, -1) }
-
-spec fn all_go(numbers: [Int?], direction: Int) -> Bool {
-  every at in 0..numbers.size {
-    every earlier in 0..at {
-      if numbers[earlier] is some(from) and numbers[at] is some(to) {
-        (to - from).sign() == direction
-      }
-    }
   }
 }
 
@@ -248,7 +212,7 @@ fn Scheme.parse_severity(self, line: Line, above: ProofOnly<[Line]>) -> Severity
 
   prove earlier.map(number_given) == numbers_of(@severities)
   proof same_number(code, word.text)
-  @refuse_out_of_order(word)
+  scale.refuse_out_of_order(@severities, word)
 
   // A name that a flaw cuts short can't be judged, but a whole one comes before a flaw in its note.
   if line.is_cut_short { line.refuse_flaw() }
@@ -259,47 +223,6 @@ fn Scheme.parse_severity(self, line: Line, above: ProofOnly<[Line]>) -> Severity
 
   line.refuse_flaw()
   severity
-}
-
-// Fails if the code is a number that can't come next on the scale. The numbers so far run one way,
-// so the last two show which.
-fn Scheme.refuse_out_of_order(self, code: Word) {
-  claim succeeds == run_one_way(numbers_of(@severities) + [number_named(code.text)])
-  claim if fails mistake { code.has(mistake) }
-
-  if not is_number(code.text) { return }
-  at = @severities.find_last_where(severity => is_number(severity.code)) else return
-  last = @severities[at].code
-  step = compare_numbers(code.text, last)
-  if step == 0 {
-    fail code.mistake("severity {code.text} is the same number as {last}")
-  }
-
-  earlier = @severities[..at].find_last_where(severity => is_number(severity.code)) else return
-  direction = compare_numbers(last, @severities[earlier].code)
-  if step != direction {
-    way = if direction > 0 { "rising" } else { "falling" }
-    fail code.mistake("severity {code.text} comes after {last}, but the numbers have to keep {way}")
-  }
-}
-
-fn is_number(code: Str) -> Bool {
-  claim result == (number_named(code) is not none)
-
-  code.size > 0 and code.bytes.all(byte => byte.is_digit())
-}
-
-// Returns -1, 0 or 1 as the first number is below, equal to or above the second, at any length.
-fn compare_numbers(first: Str, second: Str) -> Int {
-  claim number_named(first) is some(a)
-    and number_named(second) is some(b)
-    and result == (a - b).sign()
-
-  parse_number(first).compare(parse_number(second))
-}
-
-fn parse_number(digits: Str) -> Nat {
-  Nat.parse_decimal(digits, max_digits: digits.size) else panic("the code is all digits")
 }
 
 fn parse_code(word: Word) -> Text {
@@ -333,9 +256,3 @@ fn parse_size(word: Word) -> Cell {
 fn parse_count(digits: Str) -> Coordinate? { Coordinate.of(try digits.parse_digits(10)) }
 
 fn name(words: [Word]) -> Text { words.map(word => word.text).join(" ") }
-
-// Digits have no capitals, so a code is the same number as it's written and as it's kept.
-proof fn same_number(first: [u8], second: [u8]) {
-  require first.equals_no_case_ascii(second)
-  claim number_named(first) == number_named(second)
-}
