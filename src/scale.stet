@@ -39,6 +39,15 @@ spec fn all_go(numbers: [Int?], direction: Int) -> Bool {
   }
 }
 
+// Fails if a severity already has the name, which begins with this word.
+pub fn refuse_repeated_name(severities: [Severity], name: Str, start: Word) {
+  claim succeeds == every other in severities { other.name != name }
+  claim if fails mistake { start.has(mistake) }
+
+  namesake = severities.first_where(other => other.name == name) else return
+  fail start.mistake("severity {namesake.code} is already named '{name}'")
+}
+
 // Fails if the code is a number that can't come next on the scale. The numbers so far run one way,
 // so the last two show which.
 pub fn refuse_out_of_order(severities: [Severity], code: Word) {

@@ -181,10 +181,12 @@ fn Scheme.parse_panel(self, line: Line) -> Panel {
   if @find_panel(word.text) is not none { fail word.mistake("panel {word.text} is defined twice") }
   code = parse_code(word)
   last_cell = parse_size(line.word(2))
+  name = parse_name(line, 3)
   line.refuse_flaw()
-  Panel { code, last_cell, name: name(line.words[3..]) }
+  Panel { code, last_cell, name }
 }
 
+// Judges the line from left to right, so that its first mistake is the one that's reported.
 fn Scheme.parse_severity(self, line: Line, above: ProofOnly<[Line]>) -> Severity {
   proved require @is_defined_by(above)
   claim succeeds == (line.flaw is none and is_valid_severity(line, above))
@@ -192,6 +194,8 @@ fn Scheme.parse_severity(self, line: Line, above: ProofOnly<[Line]>) -> Severity
   claim if succeeds { have_own_names(@severities + [result]) }
   claim if succeeds { defines_severity(line, result) and is_code(result.code) }
   claim if fails mistake { line.has(mistake) }
+
+  proof numbers_are_as_written(self, above)
 
   if line.words.size < 3 and not line.is_cut_short {
     fail line.words[0].mistake("expected a code and a name, as in 'severity D dent'")
@@ -203,39 +207,28 @@ fn Scheme.parse_severity(self, line: Line, above: ProofOnly<[Line]>) -> Severity
   }
 
   code = parse_code(word)
-  spec earlier = above.filter(each => begins_with(each, "severity"))
-  prove every at, other in earlier {
-    number_given(other) == number_named(@severities[at].code)
-  } by {
-    same_number(other.words[1].text, @severities[at].code)
-  }
-
-  prove earlier.map(number_given) == numbers_of(@severities)
-  proof same_number(code, word.text)
   scale.refuse_out_of_order(@severities, word)
-
-  // A name that a flaw cuts short can't be judged, but a whole one comes before a flaw in its note.
-  if line.is_cut_short { line.refuse_flaw() }
-  severity = Severity { code, name: name(line.words[2..]) }
-  if @severities.first_where(other => other.name == severity.name) is some(namesake) {
-    fail line.words[2].mistake("severity {namesake.code} is already named '{severity.name}'")
-  }
-
+  name = parse_name(line, 2)
+  scale.refuse_repeated_name(@severities, name, line.words[2])
   line.refuse_flaw()
-  severity
+  Severity { code, name }
 }
 
 fn parse_code(word: Word) -> Text {
   claim succeeds == every byte in word.text.bytes { code_characters.has(byte) }
   claim if succeeds { result.equals_no_case_ascii(word.text) }
-  claim if succeeds { is_code(result) }
+  claim if succeeds {
+    is_code(result) and number_named(result) == number_named(word.text)
+  }
 
   end = word.text.skip(0, code_characters)
   if end < word.text.size {
     fail word.mistake("a code can only have the letters A to Z, digits, '-' and '_'", at: end)
   }
 
-  word.text.upper_ascii()
+  code = word.text.upper_ascii()
+  proof same_number(code, word.text)
+  code
 }
 
 // Reads a size such as 6x4, and returns the last cell of that grid.
@@ -255,4 +248,22 @@ fn parse_size(word: Word) -> Cell {
 
 fn parse_count(digits: Str) -> Coordinate? { Coordinate.of(try digits.parse_digits(10)) }
 
-fn name(words: [Word]) -> Text { words.map(word => word.text).join(" ") }
+// Reads the rest of the line as a name. One that a flaw cuts short can't be judged, so that fails
+// with the flaw. A flaw in the note comes after the name, and is left to the caller.
+fn parse_name(line: Line, from: Size) -> Text {
+  if line.is_cut_short { line.refuse_flaw() }
+  line.words[from..].map(word => word.text).join(" ")
+}
+
+proof fn numbers_are_as_written(scheme: Scheme, lines: [Line]) {
+  require scheme.is_defined_by(lines)
+
+  spec written = lines.filter(line => begins_with(line, "severity"))
+  claim written.map(number_given) == numbers_of(scheme.severities)
+
+  prove every at, line in written {
+    number_given(line) == number_named(scheme.severities[at].code)
+  } by {
+    same_number(line.words[1].text, scheme.severities[at].code)
+  }
+}
