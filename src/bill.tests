@@ -2,13 +2,13 @@ import ./scheme as schemes
 import ./sheet
 import ./source
 
-const company = schemes.parse("""
+const company = schemes.parse(source.lines("""
   panel HD 6x4 Hood
   panel LFD 4x3 Left front door
   severity 1 scuff
   severity 2 scratch
   severity 3 dent
-  """)
+  """))
 
 fn marks(codes: Str) -> List<Mark> { sheet.parse(source.lines(codes), company) }
 

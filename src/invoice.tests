@@ -4,14 +4,14 @@ import ./scheme as schemes
 import ./sheet { Mark }
 import ./source
 
-const company = schemes.parse("""
+const company = schemes.parse(source.lines("""
   panel HD 60x40 Hood
   panel LFD 4x3 Left front door
   panel RB 6x2 Rear bumper
   severity 1 scuff
   severity 2 scratch
   severity 3 dent
-  """)
+  """))
 
 fn marks(codes: Str) -> List<Mark> { sheet.parse(source.lines(codes), company) }
 

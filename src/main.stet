@@ -66,16 +66,19 @@ fn malformed(file: cli.File, mistake: Mistake) -> Failure {
 
 fn read_scheme(file: cli.File) -> Scheme {
   claim if succeeds {
-    any read_file(opened) returned contents { opened == file and result == scheme.parse(contents) }
+    any read_file(opened) returned contents {
+      opened == file and result == scheme.parse(source.lines(contents))
+    }
   }
 
   claim if fails {
-    read_file(file) failed _
-      or any read_file(opened) returned contents { opened == file and scheme.parse(contents) fails }
+    read_file(file) failed _ or any read_file(opened) returned contents {
+      opened == file and scheme.parse(source.lines(contents)) fails
+    }
   }
 
   contents = read_file(file)
-  scheme.parse(contents) catch mistake { fail malformed(file, mistake) }
+  scheme.parse(source.lines(contents)) catch mistake { fail malformed(file, mistake) }
 }
 
 fn read_prices(file: cli.File, company: Scheme) -> List<Rates> {

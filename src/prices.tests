@@ -1,12 +1,12 @@
 import ./scheme as schemes
 
-const company = schemes.parse("""
+const company = schemes.parse(source.lines("""
   panel HD 6x4 Hood
   panel LFD 4x3 Left front door
   panel MAX 6x2 Rear bumper
   severity 1 scuff
   severity 2 dent
-  """)
+  """))
 
 // Returns each panel's rates, or else the mistake.
 fn read(file: Str) -> Text {

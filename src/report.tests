@@ -2,12 +2,12 @@ import ./scheme as schemes
 import ./sheet
 import ./source
 
-const company = schemes.parse("""
+const company = schemes.parse(source.lines("""
   panel HD 6x4 Hood
   severity S scuff
   severity C scratch
   severity D dent
-  """)
+  """))
 
 fn report(checkout: Str, returned: Str) -> Text {
   marks_out = sheet.parse(source.lines(checkout), company)

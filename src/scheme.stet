@@ -120,29 +120,24 @@ spec fn are_valid_before(lines: [Line], end: Int) -> Bool {
   every at in 0..end { is_valid_line(lines[at], lines[..at]) }
 }
 
-pub fn parse(file: [u8]) -> Scheme {
-  spec written = source.lines(file)
-
+pub fn parse(lines: [Line]) -> Scheme {
   // A severity's rank is its place in the file, and a panel has the grid that's written for it.
-  claim if succeeds { result.is_defined_by(written) }
+  claim if succeeds { result.is_defined_by(lines) }
 
   // A file is accepted exactly when each line is valid, and it has a panel and a severity.
   claim succeeds
-    == (are_valid_before(written, written.size)
-      and written.any(line => begins_with(line, "panel"))
-      and written.any(line => begins_with(line, "severity")))
+    == (are_valid_before(lines, lines.size)
+      and lines.any(line => begins_with(line, "panel"))
+      and lines.any(line => begins_with(line, "severity")))
 
   // The mistake that's reported is on the first line that has one.
   claim if fails mistake {
-    every at, line in written {
-      if are_valid_before(written, at) and not is_valid_line(line, written[..at]) {
-        line.has(mistake)
-      }
+    every at, line in lines {
+      if are_valid_before(lines, at) and not is_valid_line(line, lines[..at]) { line.has(mistake) }
     }
   }
 
   var scheme = Scheme { panels: [], severities: [] }
-  lines = source.lines(file)
   for at, line in lines {
     invariant scheme.is_defined_by(lines[..at]) and are_valid_before(lines, at)
 

@@ -1,5 +1,5 @@
 pub fn refusal(file: Str) -> Text {
-  _ = parse(file) catch mistake { return mistake.describe() }
+  _ = parse(source.lines(file)) catch mistake { return mistake.describe() }
   "accepted"
 }
 
@@ -12,7 +12,7 @@ const small = """
   """
 
 test "a specification file defines panels and severities" {
-  expect parse(small) == Scheme {
+  expect parse(source.lines(small)) == Scheme {
     panels: [
       Panel { code: "LFD", last_cell: Cell { column: 4, row: 3 }, name: "Left front door" },
       Panel { code: "HD", last_cell: Cell { column: 6, row: 4 }, name: "Hood" },
@@ -25,7 +25,7 @@ test "a specification file defines panels and severities" {
 }
 
 test "a code is found whole, in either case" {
-  scheme = parse(small)
+  scheme = parse(source.lines(small))
   expect scheme.find_panel("hd") == 1
   expect scheme.find_panel("H") is none
   expect scheme.find_severity("1") == 1

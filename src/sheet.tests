@@ -1,15 +1,15 @@
 import ./scheme as schemes
 
-const company = """
+const company = schemes.parse(source.lines("""
   panel HD 6x4 Hood
   panel LFD 4x3 Left front door
   panel WIDE 9223372036854775807x9223372036854775807 The largest grid
   severity S scratch
   severity D dent
   severity HOLE hole
-  """
+  """))
 
-fn read(sheet: [u8]) -> List<Mark> { parse(source.lines(sheet), schemes.parse(company)) }
+fn read(sheet: [u8]) -> List<Mark> { parse(source.lines(sheet), company) }
 
 fn refusal(sheet: Str) -> Text {
   _ = read(sheet) catch mistake { return mistake.describe() }
@@ -58,14 +58,14 @@ test "a cell off its own panel's grid is refused" {
 
 test "a mark's code reads back as the same mark" (area: Area, is_dent: Bool) {
   mark = Mark { panel: 2, area, severity: if is_dent { 1 } else { 0 }, line: 1 }
-  expect read(mark.code(schemes.parse(company))) == [mark]
+  expect read(mark.code(company)) == [mark]
 }
 
 test "a code with a character added is refused, or read as just what it says" {
   var code = "LFD:B2-C3:D"
   code.insert(each(1..=11), "{Char(u8(each(33..127)))}")
   marks = read(code) catch _ { return }
-  expect marks.map(mark => mark.code(schemes.parse(company))) == [code.replace("0", "")]
+  expect marks.map(mark => mark.code(company)) == [code.replace("0", "")]
 }
 
 // Each of these has one mistake, so many characters in.

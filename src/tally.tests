@@ -2,13 +2,13 @@ import ./scheme
 import ./sheet
 import ./source
 
-const company = scheme.parse("""
+const company = scheme.parse(source.lines("""
   panel HD 4x3 Hood
   panel BIG 9223372036854775807x9223372036854775807 Largest
   severity 0 scuff
   severity 1 scratch
   severity 2 dent
-  """)
+  """))
 
 fn marks(codes: Str) -> List<Mark> { sheet.parse(source.lines(codes), company) }
 
