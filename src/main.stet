@@ -12,7 +12,7 @@ import ./prices { Rates }
 import ./report
 import ./scheme { Scheme }
 import ./sheet { Mark }
-import ./source { Mistake }
+import ./source { Line, Mistake }
 
 // Prints the marks on a rental car's return sheet that are new or worse since checkout. A mark is
 // written PANEL:CELLS:SEVERITY, as in LFD:B2:1 or HD:A1-C2:3.
@@ -47,9 +47,11 @@ fn refuse_same_file(checkout: cli.File, returned: cli.File) -> io.Error? {
   none
 }
 
-fn read_file(file: cli.File) -> List<u8> {
+fn read_lines(file: cli.File) -> List<Line> {
   claim if succeeds {
-    any io.read(path, _) returned contents { path == file.path() and result == contents }
+    any io.read(path, _) returned contents {
+      path == file.path() and result == source.lines(contents)
+    }
   }
 
   // No file is refused for its size.
@@ -57,62 +59,20 @@ fn read_file(file: cli.File) -> List<u8> {
     any io.read(path, max_bytes) failed _ { path == file.path() and max_bytes == system.no_limit }
   }
 
-  io.read(file.path()) catch e { fail Failure.read_failed(e.unquoted()) }
+  contents = io.read(file.path()) catch e { fail Failure.read_failed(e.unquoted()) }
+  source.lines(contents)
 }
 
-fn malformed(file: cli.File, mistake: Mistake) -> Failure {
-  :malformed("{file.text()}: {mistake.describe()}")
+// Reads the file with the parser for its kind, and puts the file's name ahead of any mistake.
+fn parse_file<T: Owned>(file: cli.File, parse: fn([Line]) -> T fails Mistake) -> T {
+  lines = read_lines(file)
+  parse(lines) catch mistake {
+    fail Failure.malformed("{file.text()}: {mistake.describe()}")
+  }
 }
 
-fn read_scheme(file: cli.File) -> Scheme {
-  claim if succeeds {
-    any read_file(opened) returned contents {
-      opened == file and result == scheme.parse(source.lines(contents))
-    }
-  }
-
-  claim if fails {
-    read_file(file) failed _ or any read_file(opened) returned contents {
-      opened == file and scheme.parse(source.lines(contents)) fails
-    }
-  }
-
-  contents = read_file(file)
-  scheme.parse(source.lines(contents)) catch mistake { fail malformed(file, mistake) }
-}
-
-fn read_prices(file: cli.File, company: Scheme) -> List<Rates> {
-  claim if succeeds {
-    any read_file(opened) returned contents {
-      opened == file and result == prices.parse(source.lines(contents), company)
-    }
-  }
-
-  claim if fails {
-    read_file(file) failed _ or any read_file(opened) returned contents {
-      opened == file and prices.parse(source.lines(contents), company) fails
-    }
-  }
-
-  contents = read_file(file)
-  prices.parse(source.lines(contents), company) catch mistake { fail malformed(file, mistake) }
-}
-
-fn read_sheet(file: cli.File, company: Scheme) -> List<Mark> {
-  claim if succeeds {
-    any read_file(opened) returned contents {
-      opened == file and result == sheet.parse(source.lines(contents), company)
-    }
-  }
-
-  claim if fails {
-    read_file(file) failed _ or any read_file(opened) returned contents {
-      opened == file and sheet.parse(source.lines(contents), company) fails
-    }
-  }
-
-  contents = read_file(file)
-  sheet.parse(source.lines(contents), company) catch mistake { fail malformed(file, mistake) }
+spec fn were_read(lines: [Line], file: cli.File) -> Bool {
+  any read_lines(opened) returned found { opened == file and identical(found, lines) }
 }
 
 fn print_report(text: Str) {
@@ -125,13 +85,16 @@ fn print_report(text: Str) {
 }
 
 fn run(options: Options) {
-  // Nothing is printed until both sheets have been read without a mistake.
+  // Nothing is printed until both sheets, and any price list, have been read without a mistake.
   claim before io.with_stdout(_) {
-    read_sheet(file: options.checkout) returned _ and read_sheet(file: options.returned) returned _
+    (any sheet.parse(lines, _) returned _ { were_read(lines, options.checkout) })
+      and any sheet.parse(lines, _) returned _ { were_read(lines, options.returned) }
   }
 
   claim before io.with_stdout(_) {
-    if options.prices is some(list) { read_prices(file: list) returned _ }
+    if options.prices is some(list) {
+      any prices.parse(lines, _) returned _ { were_read(lines, list) }
+    }
   }
 
   // Nor is anything printed unless the sheets are known to be two files.
@@ -144,17 +107,17 @@ fn run(options: Options) {
   // What's printed is the whole report, and the whole bill if there's a price list, with each file
   // in its own role.
   claim if succeeds {
-    any read_scheme(spec_file) returned rules {
-      any read_sheet(out_file, out_rules) returned marks_out {
-        any read_sheet(back_file, back_rules) returned marks_back {
-          spec_file == options.specification
-            and out_file == options.checkout
-            and back_file == options.returned
+    any scheme.parse(spec_lines) returned rules {
+      any sheet.parse(out_lines, out_rules) returned marks_out {
+        any sheet.parse(back_lines, back_rules) returned marks_back {
+          were_read(spec_lines, options.specification)
+            and were_read(out_lines, options.checkout)
+            and were_read(back_lines, options.returned)
             and out_rules == rules
             and back_rules == rules
             and if options.prices is some(list) {
-              any read_prices(list_file, list_rules) returned listed {
-                list_file == list
+              any prices.parse(list_lines, list_rules) returned listed {
+                were_read(list_lines, list)
                   and list_rules == rules
                   and io.printed()
                     == report.write(marks_out, marks_back, rules).bytes
@@ -177,18 +140,30 @@ fn run(options: Options) {
   claim if fails {
     io.is_same_file(options.checkout.path(), options.returned.path()) returned true
       or io.is_same_file(options.checkout.path(), options.returned.path()) failed _
-      or read_scheme(options.specification) failed _
-      or (options.prices is some(list) and read_prices(file: list) failed _)
-      or read_sheet(file: options.checkout) failed _
-      or read_sheet(file: options.returned) failed _
+      or read_lines(options.specification) failed _
+      or (options.prices is some(list) and read_lines(list) failed _)
+      or read_lines(options.checkout) failed _
+      or read_lines(options.returned) failed _
+      or (any scheme.parse(lines) failed _ { were_read(lines, options.specification) })
+      or (any prices.parse(lines, _) failed _ {
+        options.prices is some(list) and were_read(lines, list)
+      })
+      or (any sheet.parse(lines, _) failed _ {
+        were_read(lines, options.checkout) or were_read(lines, options.returned)
+      })
       or print_report failed _
   }
 
   doubt = refuse_same_file(options.checkout, options.returned)
-  company = read_scheme(options.specification)
-  price_list = if options.prices is some(file) { read_prices(file, company) } else { none }
-  checkout = read_sheet(options.checkout, company)
-  returned = read_sheet(options.returned, company)
+  company = parse_file(options.specification, scheme.parse)
+  price_list = if options.prices is some(file) {
+    parse_file(file, lines => prices.parse(lines, company))
+  } else {
+    none
+  }
+
+  checkout = parse_file(options.checkout, lines => sheet.parse(lines, company))
+  returned = parse_file(options.returned, lines => sheet.parse(lines, company))
 
   // This waits until now, so that a sheet that can't be opened doesn't hide an earlier mistake.
   if doubt is some(e) { fail Failure.read_failed(e.unquoted()) }
