@@ -35,16 +35,12 @@ Options is cli.Cli {
 // The ways that a run can fail. Each one holds the message for the user.
 type Failure = same_file(Text) | malformed(Text) | read_failed(Text) | write_failed(Text)
 
-// Fails if the two sheets are one file. If that can't be told, it returns the reason.
-fn refuse_same_file(checkout: cli.File, returned: cli.File) -> io.Error? {
-  is_same = io.is_same_file(checkout.path(), returned.path()) catch e { return e }
-  if is_same {
-    fail Failure.same_file(
-      "the two sheets, {checkout.text()} and {returned.text()}, are the same file"
-    )
-  }
+// Where two paths lead. It's `unknown` if the disk can't say.
+type Identity = one_file | two_files | unknown(io.Error)
 
-  none
+fn identify(first: cli.File, second: cli.File) -> Identity {
+  is_same = io.is_same_file(first.path(), second.path()) catch e { return :unknown(e) }
+  if is_same { :one_file } else { :two_files }
 }
 
 fn read_lines(file: cli.File) -> List<Line> {
@@ -154,7 +150,13 @@ fn run(options: Options) {
       or print_report failed _
   }
 
-  doubt = refuse_same_file(options.checkout, options.returned)
+  sheets = identify(options.checkout, options.returned)
+  if sheets is :one_file {
+    fail Failure.same_file(
+      "the two sheets, {options.checkout.text()} and {options.returned.text()}, are the same file"
+    )
+  }
+
   company = parse_file(options.specification, scheme.parse)
   price_list = if options.prices is some(file) {
     parse_file(file, lines => prices.parse(lines, company))
@@ -166,7 +168,7 @@ fn run(options: Options) {
   returned = parse_file(options.returned, lines => sheet.parse(lines, company))
 
   // This waits until now, so that a sheet that can't be opened doesn't hide an earlier mistake.
-  if doubt is some(e) { fail Failure.read_failed(e.unquoted()) }
+  if sheets is :unknown(e) { fail Failure.read_failed(e.unquoted()) }
 
   var text = report.write(checkout, returned, company)
   if price_list is some(rates) {
