@@ -35,7 +35,7 @@ spec fn is_worst_at(was: Size?, panel: Size, cell: Cell, marks: [Mark]) -> Bool 
   }
 }
 
-spec fn has_true_history(patches: [Patch], panel: Size, checkout: [Mark]) -> Bool {
+spec fn has_true_checkout_severity(patches: [Patch], panel: Size, checkout: [Mark]) -> Bool {
   every patch in patches {
     every cell: Cell {
       if patch.area.has(cell) { is_worst_at(patch.was, panel, cell, checkout) }
@@ -81,7 +81,7 @@ pub fn findings(checkout: [Mark], returned: [Mark]) -> List<Finding> {
 
   // A listed cell comes with the worst severity that it had at checkout.
   claim every finding in result {
-    has_true_history(finding.patches, finding.mark.panel, checkout)
+    has_true_checkout_severity(finding.patches, finding.mark.panel, checkout)
   }
 
   var all = List<Finding>()
@@ -109,13 +109,13 @@ pub proof fn unchanged_car_has_no_findings(checkout: [Mark], returned: [Mark]) {
 }
 
 // Cuts the mark into bands of rows, along the edges of the checkout marks. All the rows of a band
-// have the same history, so they're judged together.
+// were alike at checkout, so they're judged together.
 fn new_damage(mark: Mark, checkout: [Mark]) -> List<Patch> {
   claim every cell: Cell {
     times_listed(result, cell) == Int(is_new_damage(mark, cell, checkout))
   }
 
-  claim has_true_history(result, mark.panel, checkout)
+  claim has_true_checkout_severity(result, mark.panel, checkout)
 
   on_panel = checkout.filter(earlier => earlier.panel == mark.panel)
   bands = mark.area.rows().cut(on_panel.map(earlier => earlier.area.rows()))
@@ -132,8 +132,8 @@ fn new_damage(mark: Mark, checkout: [Mark]) -> List<Patch> {
   join_downward(patches)
 }
 
-// Cuts the band along the edges of the checkout marks that cross it. All the cells of a piece have
-// the same history, so its first cell stands for them.
+// Cuts the band along the edges of the checkout marks that cross it. All the cells of a piece were
+// alike at checkout, so its first cell stands for them.
 fn new_damage_in_band(mark: Mark, rows: Span, checkout: [Mark]) -> List<Patch> {
   proved require mark.area.top <= rows.first and rows.last <= mark.area.bottom
   proved require every earlier in checkout {
@@ -144,7 +144,7 @@ fn new_damage_in_band(mark: Mark, rows: Span, checkout: [Mark]) -> List<Patch> {
     times_listed(result, cell) == Int(rows.has(cell.row) and is_new_damage(mark, cell, checkout))
   }
 
-  claim has_true_history(result, mark.panel, checkout)
+  claim has_true_checkout_severity(result, mark.panel, checkout)
 
   crossing =
     checkout.filter(earlier => earlier.panel == mark.panel and earlier.area.rows().has(rows.first))
@@ -188,8 +188,8 @@ pub fn worst_at(panel: Size, cell: Cell, marks: [Mark]) -> Size? {
   worst
 }
 
-// Each cell of the joined patches has a history that it had among the pieces.
-spec fn keeps_history(joined: [Patch], pieces: [Patch]) -> Bool {
+// Each cell of the joined patches has a checkout severity that it had among the pieces.
+spec fn keeps_checkout_severity(joined: [Patch], pieces: [Patch]) -> Bool {
   every whole in joined {
     every cell: Cell {
       if whole.area.has(cell) {
@@ -203,16 +203,16 @@ spec fn keeps_history(joined: [Patch], pieces: [Patch]) -> Bool {
 // across first, the ranges don't depend on how the checkout damage was written up.
 fn join_downward(patches: [Patch]) -> List<Patch> {
   claim every cell: Cell { times_listed(result, cell) == times_listed(patches, cell) }
-  claim keeps_history(result, patches)
+  claim keeps_checkout_severity(result, patches)
 
   by_column = patches.sorted_by(patch => (patch.area.left, patch.area.top))
   join_neighbors(by_column).sorted_by(patch => (patch.area.top, patch.area.left))
 }
 
-// Joins each patch to the one before it, if they have the same history and make a rectangle.
+// Joins each patch to the one before it, if they were alike at checkout and make a rectangle.
 fn join_neighbors(patches: [Patch]) -> List<Patch> {
   claim every cell: Cell { times_listed(result, cell) == times_listed(patches, cell) }
-  claim keeps_history(result, patches)
+  claim keeps_checkout_severity(result, patches)
 
   var joined = List<Patch>()
   for patch in patches {

@@ -53,7 +53,7 @@ test "return marks don't cover each other" {
   expect compare("", "HD:A1-B1:2 HD:B1:1") == ["A1-B1", "B1"]
 }
 
-test "neighboring cells with the same history are one range" {
+test "neighboring cells with the same checkout severity are one range" {
   expect compare("HD:A1:1 HD:A2:2 HD:A3:1", "HD:A1-C3:1") == ["B1-C3"]
   expect compare("HD:A1:0 HD:B1:0 HD:A2-B2:0", "HD:A1-B2:1") == ["A1-B2/0"]
   expect compare("HD:A1:0 HD:B1:1", "HD:A1-C1:2") == ["A1/0 B1/1 C1"]

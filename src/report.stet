@@ -17,7 +17,7 @@ spec fn heading_text(mark: Mark, scheme: Scheme) -> [u8] {
     + " (return sheet, line {mark.line})\n"
 }
 
-// The line for some patches that have the same history. It has the range of each one.
+// The line for some patches with the same checkout severity. It has the range of each one.
 spec fn group_text(group: [Patch], scheme: Scheme) -> [u8] {
   cells = group.map(patch => area_text(patch.area)).join(", ")
   patch = group.first() else return []
@@ -62,18 +62,18 @@ fn entry(finding: Finding, scheme: Scheme) -> Text {
   // An entry is the mark's heading, and then a line for each group of its cells.
   claim result
     == heading_text(finding.mark, scheme)
-      + by_history(finding.patches).flat_map(group => group_text(group, scheme))
+      + by_checkout_severity(finding.patches).flat_map(group => group_text(group, scheme))
 
   mark = finding.mark
   panel = scheme.panels[mark.panel].name
   severity = scheme.severities[mark.severity].name
   var text = "{mark.code(scheme)}  {panel}, {severity} (return sheet, line {mark.line})\n"
-  for group in by_history(finding.patches) { text.add(group_line(group, scheme)) }
+  for group in by_checkout_severity(finding.patches) { text.add(group_line(group, scheme)) }
   text
 }
 
 // The new cells come first, and then the worse ones, from the lightest at checkout.
-fn by_history(patches: [Patch]) -> List<List<Patch>> {
+fn by_checkout_severity(patches: [Patch]) -> List<List<Patch>> {
   // Grouping loses no patch and repeats none, so each cell is listed as often as it was.
   claim is_permutation(result.flat_map(group => group), patches)
   claim every cell: Cell {
