@@ -8,7 +8,7 @@ import ./money { Amount }
 import ./prices { Rates }
 import ./scheme { Scheme }
 import ./sheet { Mark }
-import ./tally { Group, History, are_groups_of, comes_before, history_at, is_lighter }
+import ./tally { Count, History, are_counts_of, comes_before, history_at, is_lighter }
 
 // What a panel's new or worse cells with one history cost, each and together.
 pub data Charge { history: History, cells: Nat, per_cell: Amount, amount: Amount }
@@ -151,8 +151,8 @@ pub fn work_out(
   var panels = List<PanelBill>(), total = Amount.zero()
   for at, panel in scheme.panels {
     spec cells = cells_of(at, checkout, returned, scheme)
-    groups = tally.groups(at, panel.last_cell, checkout, returned)
-    part = bill_panel(at, groups, rates[at], proof_only(cells))
+    counts = tally.count_cells(at, panel.last_cell, checkout, returned)
+    part = bill_panel(at, counts, rates[at], proof_only(cells))
     prove if part.charges.size > 0 { cells.has(part.charges[0].history) }
     prove has_charged(cells) == (part.charges.size > 0)
     total = total.plus(part.cost())
@@ -272,24 +272,24 @@ pub proof fn a_min_never_lowers_a_bill(
 
 fn bill_panel(
   panel: Size,
-  groups: [Group],
+  counts: [Count],
   rates: Rates,
   cells: ProofOnly<[History]>,
 ) -> PanelBill {
-  proved require are_groups_of(groups, cells)
+  proved require are_counts_of(counts, cells)
   claim result.panel == panel and is_bill_for(result, cells, rates)
 
   charges =
-    groups.filter(group => group.history.is_new_or_worse()).map(group => charge(group, rates))
-  proof groups_add_up(groups, cells, cell => cell_cost(cell, rates))
-  proof groups_add_up(groups, cells, cell => cents_for(cell.was, rates))
+    counts.filter(count => count.history.is_new_or_worse()).map(count => charge(count, rates))
+  proof counts_add_up(counts, cells, cell => cell_cost(cell, rates))
+  proof counts_add_up(counts, cells, cell => cents_for(cell.was, rates))
   prove cents_charged(charges)
-    == groups.sum(group => group.cells.value() * cell_cost(group.history, rates))
+    == counts.sum(count => count.cells.value() * cell_cost(count.history, rates))
   prove are_charges_for(charges, cells, rates)
   PanelBill {
     panel,
     charges,
-    adjustment: adjust(sum(charges), rates.min, left_of_max(groups, rates)),
+    adjustment: adjust(sum(charges), rates.min, left_of_max(counts, rates)),
   }
 }
 
@@ -302,34 +302,34 @@ fn adjust(charged: Amount, least: Amount?, left: Amount?) -> Adjustment? {
   if charged.is_below(raised) { :raised_to(raised) } else { none }
 }
 
-fn charge(group: Group, rates: Rates) -> Charge {
-  per_cell = price(group.history.now, rates).minus(price(group.history.was, rates))
+fn charge(count: Count, rates: Rates) -> Charge {
+  per_cell = price(count.history.now, rates).minus(price(count.history.was, rates))
     else panic("worse damage never has a lower price")
   Charge {
-    history: group.history,
-    cells: group.cells,
+    history: count.history,
+    cells: count.cells,
     per_cell,
-    amount: per_cell.times(group.cells),
+    amount: per_cell.times(count.cells),
   }
 }
 
 // What the panel was still worth at checkout, if it has a max.
-fn left_of_max(groups: [Group], rates: Rates) -> Amount? {
+fn left_of_max(counts: [Count], rates: Rates) -> Amount? {
   claim (result is none) == (rates.max is none)
   claim if rates.max is some(most) and result is some(left) {
     left.value() == max(
-      most.value() - groups.sum(group => group.cells.value() * cents_for(group.history.was, rates)),
+      most.value() - counts.sum(count => count.cells.value() * cents_for(count.history.was, rates)),
       0,
     )
   }
 
   most = try rates.max
   var used = Amount.zero()
-  for at, group in groups {
+  for at, count in counts {
     invariant used.value()
-      == groups[..at].sum(done => done.cells.value() * cents_for(done.history.was, rates))
+      == counts[..at].sum(done => done.cells.value() * cents_for(done.history.was, rates))
 
-    used = used.plus(price(group.history.was, rates).times(group.cells))
+    used = used.plus(price(count.history.was, rates).times(count.cells))
   }
 
   most.minus(used) else Amount.zero()

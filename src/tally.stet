@@ -14,7 +14,7 @@ pub data History { was: Size?, now: Size? }
 pub fn History.is_new_or_worse(self) -> Bool { level(@now) > level(@was) }
 
 // How many cells have one history. The largest grid has more than an Int can count.
-pub data Group { history: History, cells: Nat }
+pub data Count { history: History, cells: Nat }
 
 spec fn covers(mark: Mark, panel: Int, column: Int, row: Int) -> Bool {
   mark.panel == panel
@@ -80,16 +80,16 @@ pub spec fn comes_before(one: History, other: History) -> Bool {
   is_lighter(one.now, other.now) or (one.now == other.now and is_lighter(one.was, other.was))
 }
 
-// Each cell is counted in exactly one group, no group is empty, and they're in order.
-pub spec fn are_groups_of(all: [Group], cells: [History]) -> Bool {
-  (every group in all {
-    cells.has(group.history) and group.cells.value() == cells.count_of(group.history)
+// Each cell is in exactly one count, no count is zero, and they're in order.
+pub spec fn are_counts_of(all: [Count], cells: [History]) -> Bool {
+  (every count in all {
+    cells.has(count.history) and count.cells.value() == cells.count_of(count.history)
   })
     and (every cell in cells {
-      any group in all { group.history == cell }
+      any count in all { count.history == cell }
     })
-    and every at, group in all {
-      every earlier in 0..at { comes_before(all[earlier].history, group.history) }
+    and every at, count in all {
+      every earlier in 0..at { comes_before(all[earlier].history, count.history) }
     }
 }
 
@@ -97,13 +97,18 @@ spec fn counted(counts: Map<History, Nat>, history: History) -> Int {
   if counts.get(history) is some(cells) { cells.value() } else { 0 }
 }
 
-// Returns a group for each history that the panel's cells have, from the lightest now, and then
+// Returns a count for each history that the panel's cells have, from the lightest now, and then
 // from the lightest at checkout.
 //
 // It cuts the grid into bands of rows, along the edges of the marks on both sheets. All the rows of
 // a band are alike, so they're counted together.
-pub fn groups(panel: Size, last_cell: Cell, checkout: [Mark], returned: [Mark]) -> List<Group> {
-  claim are_groups_of(result, histories(panel, last_cell.column, last_cell.row, checkout, returned))
+pub fn count_cells(
+  panel: Size,
+  last_cell: Cell,
+  checkout: [Mark],
+  returned: [Mark],
+) -> List<Count> {
+  claim are_counts_of(result, histories(panel, last_cell.column, last_cell.row, checkout, returned))
 
   before = checkout.filter(mark => mark.panel == panel)
   after = returned.filter(mark => mark.panel == panel)
@@ -203,14 +208,14 @@ fn count_band(
   }
 }
 
-fn in_order(counts: Map<History, Nat>, all: ProofOnly<[History]>) -> List<Group> {
+fn in_order(counts: Map<History, Nat>, all: ProofOnly<[History]>) -> List<Count> {
   proved require every _, cells in counts { cells.value() > 0 }
   proved require every history: History { counted(counts, history) == all.count_of(history) }
-  claim are_groups_of(result, all)
+  claim are_counts_of(result, all)
 
   counts
-    .map((history, cells) => Group { history, cells })
-    .sorted_by(group => (level(group.history.now), level(group.history.was)))
+    .map((history, cells) => Count { history, cells })
+    .sorted_by(count => (level(count.history.now), level(count.history.was)))
 }
 
 // No damage is lighter than any severity.

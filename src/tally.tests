@@ -12,10 +12,10 @@ const company = scheme.parse(source.lines("""
 
 fn marks(codes: Str) -> List<Mark> { sheet.parse(source.lines(codes), company) }
 
-// Writes each group as its count, and then its severity at checkout and at return.
+// Writes each count as its number of cells, and then their severity at checkout and at return.
 fn tally(panel: Size, checkout: Str, returned: Str) -> Text {
-  groups(panel, company.panels[panel].last_cell, marks(checkout), marks(returned))
-    .map(group => "{group.cells} {show(group.history.was)}>{show(group.history.now)}")
+  count_cells(panel, company.panels[panel].last_cell, marks(checkout), marks(returned))
+    .map(count => "{count.cells} {show(count.history.was)}>{show(count.history.now)}")
     .join(", ")
 }
 
@@ -28,7 +28,7 @@ test "a cell is counted once, at its worst on each sheet" {
     == "9 _>_, 1 _>0, 1 _>2, 1 1>2"
 }
 
-test "groups run from the lightest now, and then from the lightest at checkout" {
+test "counts run from the lightest now, and then from the lightest at checkout" {
   expect tally(0, "HD:A1-A3:2 HD:B1-B3:0", "HD:A1-D1:2 HD:A2-C2:1")
     == "3 _>_, 1 0>_, 1 2>_, 1 _>1, 1 0>1, 1 2>1, 2 _>2, 1 0>2, 1 2>2"
 }

@@ -1,28 +1,28 @@
-// Why pricing a group at a time gives the same sums as pricing cell by cell.
+// Why pricing the counts gives the same sums as pricing cell by cell.
 part of bill
 
-proof fn groups_add_up(groups: [Group], cells: [History], cents: fn(History) -> Int) {
-  require are_groups_of(groups, cells)
-  claim groups.sum(group => group.cells.value() * cents(group.history)) == cells.sum(cents)
+proof fn counts_add_up(counts: [Count], cells: [History], cents: fn(History) -> Int) {
+  require are_counts_of(counts, cells)
+  claim counts.sum(count => count.cells.value() * cents(count.history)) == cells.sum(cents)
 
-  prove every group in groups {
-    group.cells.value() * cents(group.history)
-      == cells.sum(cell => if group.history == cell { cents(cell) } else { 0 })
+  prove every count in counts {
+    count.cells.value() * cents(count.history)
+      == cells.sum(cell => if count.history == cell { cents(cell) } else { 0 })
   } by {
-    equal_cells_add_up(cells, group.history, cents)
+    equal_cells_add_up(cells, count.history, cents)
   }
 
   prove every cell in cells {
-    cents(cell) == groups.sum(group => if group.history == cell { cents(cell) } else { 0 })
+    cents(cell) == counts.sum(count => if count.history == cell { cents(cell) } else { 0 })
   } by {
-    one_group_has(groups, cell, cents(cell))
+    one_count_has(counts, cell, cents(cell))
   }
 
   sum_by_rows_or_columns(
-    groups,
+    counts,
     cells,
-    (group, cell) => if group.history == cell { cents(cell) } else { 0 },
-    group => group.cells.value() * cents(group.history),
+    (count, cell) => if count.history == cell { cents(cell) } else { 0 },
+    count => count.cells.value() * cents(count.history),
     cents,
   )
 }
@@ -34,15 +34,15 @@ proof fn equal_cells_add_up(cells: [History], history: History, cents: fn(Histor
   if cells.size > 0 { equal_cells_add_up(cells[..cells.size - 1], history, cents) }
 }
 
-proof fn one_group_has(groups: [Group], cell: History, cents: Int) {
-  require every at, group in groups {
-    every earlier in 0..at { groups[earlier].history != group.history }
+proof fn one_count_has(counts: [Count], cell: History, cents: Int) {
+  require every at, count in counts {
+    every earlier in 0..at { counts[earlier].history != count.history }
   }
 
-  claim groups.sum(group => if group.history == cell { cents } else { 0 })
-    == if any group in groups { group.history == cell } { cents } else { 0 }
+  claim counts.sum(count => if count.history == cell { cents } else { 0 })
+    == if any count in counts { count.history == cell } { cents } else { 0 }
 
-  if groups.size > 0 { one_group_has(groups[..groups.size - 1], cell, cents) }
+  if counts.size > 0 { one_count_has(counts[..counts.size - 1], cell, cents) }
 }
 
 proof fn old_panel_is_free(panel: Int, checkout: [Mark], returned: [Mark], scheme: Scheme) {
