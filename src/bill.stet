@@ -18,14 +18,14 @@ pub type Adjustment = raised_to(Amount) | limited_to(Amount)
 
 pub data PanelBill { panel: Size, charges: List<Charge>, adjustment: Adjustment? }
 
-// `limited_to` is the excess, if that's less than the total.
-pub data Bill { panels: List<PanelBill>, total: Amount, limited_to: Amount? }
+// The excess is applied only if it's less than the total.
+pub data Bill { panels: List<PanelBill>, total: Amount, applied_excess: Amount? }
 
 pub fn PanelBill.cost(self) -> Amount {
   if @adjustment is some(:raised_to(cost) | :limited_to(cost)) { cost } else { sum(@charges) }
 }
 
-pub fn Bill.to_pay(self) -> Amount { @limited_to else @total }
+pub fn Bill.to_pay(self) -> Amount { @applied_excess else @total }
 
 // The history of each cell of the panel's grid, once.
 spec fn cells_of(panel: Int, checkout: [Mark], returned: [Mark], scheme: Scheme) -> [History] {
@@ -126,7 +126,7 @@ pub fn work_out(
 
   // The total is the sum of what's shown, and the customer pays that or the excess, if it's less.
   claim result.total.value() == result.panels.sum(part => part.cents())
-  claim result.limited_to
+  claim result.applied_excess
     == if excess is some(most) and most.value() < result.total.value() { excess } else { none }
 
   // Nobody pays more than the excess, or more for a panel than what was left of it.
@@ -159,7 +159,7 @@ pub fn work_out(
     if not part.charges.is_empty() { panels.push(part) }
   }
 
-  Bill { panels, total, limited_to: if_lower(excess, total) }
+  Bill { panels, total, applied_excess: if_lower(excess, total) }
 }
 
 // The cells that are charged for are those that the report lists.

@@ -44,8 +44,8 @@ test "a panel costs at most what was left of its max" {
 
 test "a limit is given only if it lowers the sum" {
   expect bill("", "LFD:A1-D1:3").panels[0].adjustment is none
-  expect bill("", "HD:A1:1", Amount.read("10")).limited_to is none
-  expect bill("", "HD:A1:1", Amount.read("9.99")).limited_to == Amount.read("9.99")
+  expect bill("", "HD:A1:1", Amount.read("10")).applied_excess is none
+  expect bill("", "HD:A1:1", Amount.read("9.99")).applied_excess == Amount.read("9.99")
   expect bill("", "HD:A1:1", Amount.zero()).to_pay() == Amount.zero()
 }
 

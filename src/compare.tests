@@ -60,9 +60,15 @@ test "neighboring cells with the same checkout severity are one range" {
 }
 
 // Generated marks are on a small grid, so that they often overlap.
-type Line = Int where 1 <= it <= 6
+type SmallCoordinate = Int where 1 <= it <= 6
 type Rank = Int where 0 <= it <= 2
-data Drawn { is_on_roof: Bool, columns: (Line, Line), rows: (Line, Line), severity: Rank }
+
+data Drawn {
+  is_on_roof: Bool,
+  columns: (SmallCoordinate, SmallCoordinate),
+  rows: (SmallCoordinate, SmallCoordinate),
+  severity: Rank,
+}
 
 fn Drawn.mark(self) -> Mark {
   (left, right) = (min(@columns.0, @columns.1), max(@columns.0, @columns.1))

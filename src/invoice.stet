@@ -38,7 +38,7 @@ spec fn entry_text(part: PanelBill, scheme: Scheme) -> [u8] {
 
 spec fn ending_text(due: Bill) -> [u8] {
   total = "Total: ".bytes + amount_text(due.total) + "\n"
-  excess = due.limited_to else return total + "To pay: " + amount_text(due.total) + "\n"
+  excess = due.applied_excess else return total + "To pay: " + amount_text(due.total) + "\n"
   total
     + "Limited to the excess: "
     + amount_text(excess)
@@ -86,7 +86,7 @@ fn ending(due: Bill) -> Text {
   claim result == ending_text(due)
 
   var text = "Total: {due.total.text()}\n"
-  if due.limited_to is some(excess) { text.add("Limited to the excess: {excess.text()}\n") }
+  if due.applied_excess is some(excess) { text.add("Limited to the excess: {excess.text()}\n") }
   text.add("To pay: {due.to_pay().text()}\n")
   text
 }

@@ -71,7 +71,7 @@ spec fn were_read(lines: [Line], file: cli.File) -> Bool {
   any read_lines(opened) returned found { opened == file and identical(found, lines) }
 }
 
-fn print_report(text: Str) {
+fn print_output(text: Str) {
   claim if succeeds { io.printed() == text.bytes }
   claim if fails { io.with_stdout failed _ }
 
@@ -132,7 +132,7 @@ fn run(options: Options) {
   }
 
   // It stops only for sheets that are one file or may be, a file that can't be read or has a
-  // mistake, or a report that can't be written.
+  // mistake, or output that can't be written.
   claim if fails {
     io.is_same_file(options.checkout.path(), options.returned.path()) returned true
       or io.is_same_file(options.checkout.path(), options.returned.path()) failed _
@@ -147,7 +147,7 @@ fn run(options: Options) {
       or (any sheet.parse(lines, _) failed _ {
         were_read(lines, options.checkout) or were_read(lines, options.returned)
       })
-      or print_report failed _
+      or print_output failed _
   }
 
   sheets = identify(options.checkout, options.returned)
@@ -176,7 +176,7 @@ fn run(options: Options) {
     text.add("\n{invoice.write(due, company)}")
   }
 
-  print_report(text)
+  print_output(text)
 }
 
 // Prints the message on standard error, with any control characters escaped, and returns the code.

@@ -11,8 +11,8 @@ pub data Panel { code: Text, last_cell: Cell, name: Text }
 
 // Codes are kept in capitals. The severities run from the lightest to the worst.
 pub type Scheme { pub readonly panels: List<Panel>, pub readonly severities: List<Severity> }
-  claim are_codes(@panels.map(panel => panel.code))
-  claim are_codes(@severities.map(severity => severity.code))
+  claim are_distinct_codes(@panels.map(panel => panel.code))
+  claim are_distinct_codes(@severities.map(severity => severity.code))
   claim run_one_way(numbers_of(@severities))
   claim have_own_names(@severities)
 
@@ -21,7 +21,7 @@ pub spec fn is_code(text: [u8]) -> Bool {
 }
 
 // No code can be taken for another one.
-spec fn are_codes(codes: [Text]) -> Bool {
+spec fn are_distinct_codes(codes: [Text]) -> Bool {
   every at, code in codes {
     is_code(code) and every earlier in 0..at { not codes[earlier].equals_no_case_ascii(code) }
   }

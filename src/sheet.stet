@@ -33,12 +33,12 @@ pub spec fn mark_named(word: Word, scheme: Scheme) -> Mark? {
   if mark.fits(scheme) { mark } else { none }
 }
 
-spec fn are_codes(words: [Word], scheme: Scheme) -> Bool {
+spec fn are_damage_codes(words: [Word], scheme: Scheme) -> Bool {
   every word in words { mark_named(word, scheme) is not none }
 }
 
 spec fn are_valid(lines: [Line], scheme: Scheme) -> Bool {
-  every line in lines { line.flaw is none and are_codes(line.words, scheme) }
+  every line in lines { line.flaw is none and are_damage_codes(line.words, scheme) }
 }
 
 // The mistake is in the line's first word that isn't a code, or else it's the line's flaw.
@@ -87,7 +87,7 @@ pub fn parse(lines: [Line], scheme: Scheme) -> List<Mark> {
 }
 
 fn parse_line(line: Line, scheme: Scheme) -> List<Mark> {
-  claim succeeds == (line.flaw is none and are_codes(line.words, scheme))
+  claim succeeds == (line.flaw is none and are_damage_codes(line.words, scheme))
   claim if succeeds { are_marks_of(result, line.words, scheme) }
   claim if fails mistake { is_first_on(line, mistake, scheme) }
 

@@ -1,4 +1,5 @@
-// Splits a sheet or a specification file into words, each of which knows where it stands.
+// Splits a specification, a price list or a sheet into lines of words, each of which knows where it
+// stands.
 
 // A position in a file. Both count from 1, and the column counts characters.
 pub data Place { line: Int, column: Int }

@@ -1,4 +1,6 @@
-// Why pricing the counts gives the same sums as pricing cell by cell.
+// The lemmas behind bill.stet's claims. They show that pricing the counts gives the same sums as
+// pricing cell by cell, that old damage is free, that only one bill fits a panel's cells, and that
+// a min never lowers a bill.
 part of bill
 
 proof fn counts_add_up(counts: [Count], cells: [History], cents: fn(History) -> Int) {
