@@ -1,20 +1,17 @@
-import ./scheme as schemes
-import ./sheet
+import ./helpers { amount, marks, scheme_of }
 import ./source
 
-const company = schemes.parse(source.lines("""
+const company = scheme_of("""
   panel HD 6x4 Hood
   panel LFD 4x3 Left front door
   severity 1 scuff
   severity 2 scratch
   severity 3 dent
-  """))
-
-fn marks(codes: Str) -> List<Mark> { sheet.parse(source.lines(codes), company) }
+  """)
 
 fn bill(checkout: Str, returned: Str, excess: Amount? = none) -> Bill {
   rates = prices.parse(source.lines("HD 10 20 45.05\nLFD 12.50 25 60 max 240"), company)
-  work_out(marks(checkout), marks(returned), company, rates, excess)
+  work_out(marks(checkout, company), marks(returned, company), company, rates, excess)
 }
 
 fn to_pay(checkout: Str, returned: Str) -> Text { bill(checkout, returned).to_pay().text() }
@@ -52,10 +49,8 @@ test "a limit is given only if it lowers the sum" {
 fn bill_with_mins(checkout: Str, returned: Str, excess: Amount? = none) -> Bill {
   list = "HD 10 10 25 min 75\nLFD 10 25 60 min 90 max 240"
   rates = prices.parse(source.lines(list), company)
-  work_out(marks(checkout), marks(returned), company, rates, excess)
+  work_out(marks(checkout, company), marks(returned, company), company, rates, excess)
 }
-
-fn amount(text: Str) -> Amount { Amount.read(text) else panic("the test gives an amount") }
 
 test "a panel is raised to its min once, for new or worse cells" {
   (checkout, returned) =

@@ -1,20 +1,17 @@
-import ./scheme
-import ./sheet
-import ./source
+import ./helpers { marks, scheme_of }
 
-const company = scheme.parse(source.lines("""
+const company = scheme_of("""
   panel HD 6x6 Hood
   panel RF 6x6 Roof
   severity 0 scuff
   severity 1 scratch
   severity 2 dent
-  """))
-
-fn marks(codes: Str) -> List<Mark> { sheet.parse(source.lines(codes), company) }
+  """)
 
 // Returns each finding's patches, with any earlier severity after a slash.
 fn compare(checkout: Str, returned: Str) -> List<Text> {
-  findings(marks(checkout), marks(returned)).map(finding => finding.patches.map(show).join(" "))
+  findings(marks(checkout, company), marks(returned, company))
+    .map(finding => finding.patches.map(show).join(" "))
 }
 
 fn show(patch: Patch) -> Text {

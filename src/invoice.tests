@@ -1,23 +1,23 @@
+import ./helpers { marks, scheme_of }
 import ./money { Amount }
 import ./prices
-import ./scheme as schemes
-import ./sheet { Mark }
 import ./source
 
-const company = schemes.parse(source.lines("""
+const company = scheme_of("""
   panel HD 60x40 Hood
   panel LFD 4x3 Left front door
   panel RB 6x2 Rear bumper
   severity 1 scuff
   severity 2 scratch
   severity 3 dent
-  """))
-
-fn marks(codes: Str) -> List<Mark> { sheet.parse(source.lines(codes), company) }
+  """)
 
 fn invoice(checkout: Str, returned: Str, excess: Amount? = none) -> Text {
   rates = prices.parse(source.lines("LFD 12.50 25 60 min 90 max 175\n* 10 20 45.05"), company)
-  write(bill.work_out(marks(checkout), marks(returned), company, rates, excess), company)
+  write(
+    bill.work_out(marks(checkout, company), marks(returned, company), company, rates, excess),
+    company,
+  )
 }
 
 test "a bill with both kinds of charge, and both limits" {

@@ -1,4 +1,4 @@
-fn amount(text: Str) -> Amount { Amount.read(text) else panic("that's an amount") }
+import ./helpers { amount }
 
 test "an amount is written with two decimals and no separators" {
   expect ["0", "0.05", "12.50", "007", "1234567.89"].map(text => amount(text).text())

@@ -1,12 +1,12 @@
-import ./scheme as schemes
+import ./helpers { scheme_of }
 
-const company = schemes.parse(source.lines("""
+const company = scheme_of("""
   panel HD 6x4 Hood
   panel LFD 4x3 Left front door
   panel MAX 6x2 Rear bumper
   severity 1 scuff
   severity 2 dent
-  """))
+  """)
 
 // Returns each panel's rates, or else the mistake.
 fn read(file: Str) -> Text {

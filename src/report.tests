@@ -1,17 +1,14 @@
-import ./scheme as schemes
-import ./sheet
-import ./source
+import ./helpers { marks, scheme_of }
 
-const company = schemes.parse(source.lines("""
+const company = scheme_of("""
   panel HD 6x4 Hood
   severity S scuff
   severity C scratch
   severity D dent
-  """))
+  """)
 
 fn report(checkout: Str, returned: Str) -> Text {
-  marks_out = sheet.parse(source.lines(checkout), company)
-  write(marks_out, sheet.parse(source.lines(returned), company), company)
+  write(marks(checkout, company), marks(returned, company), company)
 }
 
 test "a mark's cells are grouped by what they were at checkout" {

@@ -1,13 +1,13 @@
-import ./scheme as schemes
+import ./helpers { scheme_of }
 
-const company = schemes.parse(source.lines("""
+const company = scheme_of("""
   panel HD 6x4 Hood
   panel LFD 4x3 Left front door
   panel WIDE 9223372036854775807x9223372036854775807 The largest grid
   severity S scratch
   severity D dent
   severity HOLE hole
-  """))
+  """)
 
 fn read(sheet: [u8]) -> List<Mark> { parse(source.lines(sheet), company) }
 

@@ -1,20 +1,21 @@
-import ./scheme
-import ./sheet
-import ./source
+import ./helpers { marks, scheme_of }
 
-const company = scheme.parse(source.lines("""
+const company = scheme_of("""
   panel HD 4x3 Hood
   panel BIG 9223372036854775807x9223372036854775807 Largest
   severity 0 scuff
   severity 1 scratch
   severity 2 dent
-  """))
-
-fn marks(codes: Str) -> List<Mark> { sheet.parse(source.lines(codes), company) }
+  """)
 
 // Writes each count as its number of cells, and then their severity at checkout and at return.
 fn tally(panel: Size, checkout: Str, returned: Str) -> Text {
-  count_cells(panel, company.panels[panel].last_cell, marks(checkout), marks(returned))
+  count_cells(
+    panel,
+    company.panels[panel].last_cell,
+    marks(checkout, company),
+    marks(returned, company),
+  )
     .map(count => "{count.cells} {show(count.history.was)}>{show(count.history.now)}")
     .join(", ")
 }
