@@ -9,8 +9,11 @@ const company = scheme_of("""
   severity 3 dent
   """)
 
-fn bill(checkout: Str, returned: Str, excess: Amount? = none) -> Bill {
-  rates = prices.parse(source.lines("HD 10 20 45.05\nLFD 12.50 25 60 max 240"), company)
+const plain_prices = "HD 10 20 45.05\nLFD 12.50 25 60 max 240"
+const prices_with_mins = "HD 10 10 25 min 75\nLFD 10 25 60 min 90 max 240"
+
+fn bill(checkout: Str, returned: Str, excess: Amount? = none, list: Str = plain_prices) -> Bill {
+  rates = prices.parse(source.lines(list), company)
   work_out(marks(checkout, company), marks(returned, company), company, rates, excess)
 }
 
@@ -46,23 +49,17 @@ test "a limit is given only if it lowers the sum" {
   expect bill("", "HD:A1:1", Amount.zero()).to_pay() == Amount.zero()
 }
 
-fn bill_with_mins(checkout: Str, returned: Str, excess: Amount? = none) -> Bill {
-  list = "HD 10 10 25 min 75\nLFD 10 25 60 min 90 max 240"
-  rates = prices.parse(source.lines(list), company)
-  work_out(marks(checkout, company), marks(returned, company), company, rates, excess)
-}
-
 test "a panel is raised to its min once, for new or worse cells" {
   (checkout, returned) =
     each(("", "HD:A1:1"), ("HD:A1:1", "HD:A1:3"), ("HD:A1:1", "HD:A1-B1:3 HD:C1:1 HD:C1:1"))
-  due = bill_with_mins(checkout, returned)
+  due = bill(checkout, returned, list: prices_with_mins)
   expect due.panels[0].adjustment == :raised_to(amount("75"))
   expect due.total == amount("75")
 }
 
 test "a panel isn't raised if it reaches its min, or costs nothing" {
   (returned, total) = each(("HD:A2-C2:3", "75"), ("HD:A2-D2:3", "100"), ("HD:A1:2", "0"))
-  due = bill_with_mins("HD:A1:1", returned)
+  due = bill("HD:A1:1", returned, list: prices_with_mins)
   expect due.panels[0].adjustment is none
   expect due.total == amount(total)
 }
@@ -75,13 +72,13 @@ test "a min never takes a panel past what was left of its max" {
     ("LFD:A1-C1:3 LFD:A2-B2:2", some(Adjustment.limited_to(amount("10"))), "10"),
     ("LFD:A1-D1:3", some(Adjustment.limited_to(amount("0"))), "0"),
   )
-  due = bill_with_mins(checkout, "LFD:D3:2")
+  due = bill(checkout, "LFD:D3:2", list: prices_with_mins)
   expect due.panels[0].adjustment == adjustment
   expect due.total == amount(total)
 }
 
 test "the excess limits a total of raised panels" {
-  due = bill_with_mins("", "HD:A1:1 LFD:A1:1", amount("100"))
+  due = bill("", "HD:A1:1 LFD:A1:1", amount("100"), list: prices_with_mins)
   expect due.total == amount("165")
   expect due.to_pay() == amount("100")
 }
