@@ -162,6 +162,90 @@ pub fn work_out(
   Bill { panels, total, applied_excess: if_lower(excess, total) }
 }
 
+fn bill_panel(
+  panel: Size,
+  counts: [Count],
+  rates: Rates,
+  cells: ProofOnly<[History]>,
+) -> PanelBill {
+  proved require are_counts_of(counts, cells)
+  claim result.panel == panel and is_bill_for(result, cells, rates)
+
+  charges =
+    counts.filter(count => count.history.is_new_or_worse()).map(count => charge(count, rates))
+  proof counts_add_up(counts, cells, cell => cell_cost(cell, rates))
+  proof counts_add_up(counts, cells, cell => cents_for(cell.was, rates))
+  prove cents_charged(charges)
+    == counts.sum(count => count.cells.value() * cell_cost(count.history, rates))
+  prove are_charges_for(charges, cells, rates)
+  PanelBill {
+    panel,
+    charges,
+    adjustment: adjust(sum(charges), rates.min, left_of_max(counts, rates)),
+  }
+}
+
+// A panel never costs more than what's left of its max, even if that's less than its min.
+fn adjust(charged: Amount, least: Amount?, left: Amount?) -> Adjustment? {
+  if if_lower(left, charged) is some(limit) { return :limited_to(limit) }
+  if charged.cents.is_zero() { return none }  // The panel isn't sent for repair.
+  asked = try least
+  raised = if_lower(left, asked) else asked
+  if charged.is_below(raised) { :raised_to(raised) } else { none }
+}
+
+fn charge(count: Count, rates: Rates) -> Charge {
+  per_cell = price(count.history.now, rates).minus(price(count.history.was, rates))
+    else panic("worse damage never has a lower price")
+  Charge {
+    history: count.history,
+    cells: count.cells,
+    per_cell,
+    amount: per_cell.times(count.cells),
+  }
+}
+
+// What the panel was still worth at checkout, if it has a max.
+fn left_of_max(counts: [Count], rates: Rates) -> Amount? {
+  claim (result is none) == (rates.max is none)
+  claim if rates.max is some(most) and result is some(left) {
+    left.value() == max(
+      most.value() - counts.sum(count => count.cells.value() * cents_for(count.history.was, rates)),
+      0,
+    )
+  }
+
+  most = try rates.max
+  var used = Amount.zero()
+  for at, count in counts {
+    invariant used.value()
+      == counts[..at].sum(done => done.cells.value() * cents_for(done.history.was, rates))
+
+    used = used.plus(price(count.history.was, rates).times(count.cells))
+  }
+
+  most.minus(used) else Amount.zero()
+}
+
+fn price(worst: Size?, rates: Rates) -> Amount {
+  claim result.value() == cents_for(worst, rates)
+
+  if worst is some(severity) { rates.per_cell[severity] } else { Amount.zero() }
+}
+
+fn sum(charges: [Charge]) -> Amount {
+  claim result.value() == cents_charged(charges)
+
+  var total = Amount.zero()
+  for one in charges { total = total.plus(one.amount) }
+  total
+}
+
+// Returns the limit, if there's one and it lowers the amount.
+fn if_lower(limit: Amount?, amount: Amount) -> Amount? {
+  if limit is some(most) and most.is_below(amount) { most } else { none }
+}
+
 // The cells that are charged for are those that the report lists.
 pub proof fn charged_cells_are_listed(panel: Size, cell: Cell, checkout: [Mark], returned: [Mark]) {
   spec history = history_at(panel, cell.column, cell.row, checkout, returned)
@@ -268,88 +352,4 @@ pub proof fn a_min_never_lowers_a_bill(
 
     dearer_panels_add_up(plain.panels, raised.panels)
   }
-}
-
-fn bill_panel(
-  panel: Size,
-  counts: [Count],
-  rates: Rates,
-  cells: ProofOnly<[History]>,
-) -> PanelBill {
-  proved require are_counts_of(counts, cells)
-  claim result.panel == panel and is_bill_for(result, cells, rates)
-
-  charges =
-    counts.filter(count => count.history.is_new_or_worse()).map(count => charge(count, rates))
-  proof counts_add_up(counts, cells, cell => cell_cost(cell, rates))
-  proof counts_add_up(counts, cells, cell => cents_for(cell.was, rates))
-  prove cents_charged(charges)
-    == counts.sum(count => count.cells.value() * cell_cost(count.history, rates))
-  prove are_charges_for(charges, cells, rates)
-  PanelBill {
-    panel,
-    charges,
-    adjustment: adjust(sum(charges), rates.min, left_of_max(counts, rates)),
-  }
-}
-
-// A panel never costs more than what's left of its max, even if that's less than its min.
-fn adjust(charged: Amount, least: Amount?, left: Amount?) -> Adjustment? {
-  if if_lower(left, charged) is some(limit) { return :limited_to(limit) }
-  if charged.cents.is_zero() { return none }  // The panel isn't sent for repair.
-  asked = try least
-  raised = if_lower(left, asked) else asked
-  if charged.is_below(raised) { :raised_to(raised) } else { none }
-}
-
-fn charge(count: Count, rates: Rates) -> Charge {
-  per_cell = price(count.history.now, rates).minus(price(count.history.was, rates))
-    else panic("worse damage never has a lower price")
-  Charge {
-    history: count.history,
-    cells: count.cells,
-    per_cell,
-    amount: per_cell.times(count.cells),
-  }
-}
-
-// What the panel was still worth at checkout, if it has a max.
-fn left_of_max(counts: [Count], rates: Rates) -> Amount? {
-  claim (result is none) == (rates.max is none)
-  claim if rates.max is some(most) and result is some(left) {
-    left.value() == max(
-      most.value() - counts.sum(count => count.cells.value() * cents_for(count.history.was, rates)),
-      0,
-    )
-  }
-
-  most = try rates.max
-  var used = Amount.zero()
-  for at, count in counts {
-    invariant used.value()
-      == counts[..at].sum(done => done.cells.value() * cents_for(done.history.was, rates))
-
-    used = used.plus(price(count.history.was, rates).times(count.cells))
-  }
-
-  most.minus(used) else Amount.zero()
-}
-
-fn price(worst: Size?, rates: Rates) -> Amount {
-  claim result.value() == cents_for(worst, rates)
-
-  if worst is some(severity) { rates.per_cell[severity] } else { Amount.zero() }
-}
-
-fn sum(charges: [Charge]) -> Amount {
-  claim result.value() == cents_charged(charges)
-
-  var total = Amount.zero()
-  for one in charges { total = total.plus(one.amount) }
-  total
-}
-
-// Returns the limit, if there's one and it lowers the amount.
-fn if_lower(limit: Amount?, amount: Amount) -> Amount? {
-  if limit is some(most) and most.is_below(amount) { most } else { none }
 }
