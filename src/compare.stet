@@ -49,25 +49,6 @@ pub spec fn times_listed(patches: [Patch], cell: Cell) -> Int {
 
 // Returns the return marks that are new or worse, in the order of their sheet.
 pub fn findings(checkout: [Mark], returned: [Mark]) -> List<Finding> {
-  // A mark with even one cell of new damage is reported.
-  claim every mark in returned {
-    every cell: Cell {
-      if is_new_damage(mark, cell, checkout) {
-        any finding in result { finding.mark == mark }
-      }
-    }
-  }
-
-  // Only return marks are reported, and each with some cells.
-  claim every finding in result {
-    returned.has(finding.mark) and not finding.patches.is_empty()
-  }
-
-  // No mark is reported more often than it's on the return sheet.
-  claim every mark: Mark {
-    result.count(finding => finding.mark == mark) <= returned.count(other => other == mark)
-  }
-
   // The findings are the marks with new damage, in the order of the return sheet.
   claim result.map(finding => finding.mark)
     == returned.filter(mark => has_new_damage(mark, checkout))

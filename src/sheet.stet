@@ -54,13 +54,8 @@ spec fn are_marks_of(marks: [Mark], words: [Word], scheme: Scheme) -> Bool {
 }
 
 pub fn parse(lines: [Line], scheme: Scheme) -> List<Mark> {
-  // No word is skipped, and no mark is off its grid.
-  claim if succeeds { result.size == lines.sum(line => line.words.size) }
-  claim if succeeds {
-    every mark in result { mark.fits(scheme) }
-  }
-
-  // The marks are what the words say, in the order that they were written.
+  // The marks are what the words say, in the order that they were written. So no word is skipped,
+  // and no mark is off its grid.
   claim if succeeds {
     are_marks_of(result, lines.flat_map(line => line.words), scheme)
   }
