@@ -71,6 +71,32 @@ spec fn were_read(lines: [Line], file: cli.File) -> Bool {
   any read_lines(opened) returned found { opened == file and identical(found, lines) }
 }
 
+fn output(
+  checkout: [Mark],
+  returned: [Mark],
+  company: Scheme,
+  price_list: List<Rates>?,
+  excess: Amount?,
+) -> Text {
+  // It's the whole report, and then a blank line and the whole bill if there's a price list.
+  claim result
+    == if price_list is some(rates) {
+      report.write(checkout, returned, company).bytes
+        + "\n"
+        + invoice.write(bill.work_out(checkout, returned, company, rates, excess), company).bytes
+    } else {
+      report.write(checkout, returned, company).bytes
+    }
+
+  var text = report.write(checkout, returned, company)
+  if price_list is some(rates) {
+    due = bill.work_out(checkout, returned, company, rates, excess)
+    text.add("\n{invoice.write(due, company)}")
+  }
+
+  text
+}
+
 fn print_output(text: Str) {
   claim if succeeds { io.printed() == text.bytes }
   claim if fails { io.with_stdout failed _ }
@@ -116,15 +142,10 @@ fn run(options: Options) {
                 were_read(list_lines, list)
                   and list_rules == rules
                   and io.printed()
-                    == report.write(marks_out, marks_back, rules).bytes
-                      + "\n"
-                      + invoice.write(
-                        bill.work_out(marks_out, marks_back, rules, listed, options.excess),
-                        rules,
-                      ).bytes
+                    == output(marks_out, marks_back, rules, listed, options.excess).bytes
               }
             } else {
-              io.printed() == report.write(marks_out, marks_back, rules).bytes
+              io.printed() == output(marks_out, marks_back, rules, none, options.excess).bytes
             }
         }
       }
@@ -170,13 +191,7 @@ fn run(options: Options) {
   // This waits until now, so that a sheet that can't be opened doesn't hide an earlier mistake.
   if sheets is :unknown(e) { fail Failure.read_failed(e.unquoted()) }
 
-  var text = report.write(checkout, returned, company)
-  if price_list is some(rates) {
-    due = bill.work_out(checkout, returned, company, rates, options.excess)
-    text.add("\n{invoice.write(due, company)}")
-  }
-
-  print_output(text)
+  print_output(output(checkout, returned, company, price_list, options.excess))
 }
 
 // Prints the message on standard error, with any control characters escaped, and returns the code.
