@@ -1,13 +1,37 @@
 # newdamage
 
-Compares the damage codes on a rental car's checkout and return sheets, and prints only the damage
-that is new or worse. Given a price list, it prints the customer's bill too.
+When a rental car comes back, a clerk runs `newdamage` to find the damage that is new or worse since
+it went out, so that the customer isn't billed for an old dent. Given a price list, it prints the
+customer's bill too.
+
+Staff write a car's damage on one sheet at checkout, and on another at return. Each piece of damage
+on a sheet is a *mark*, and is written as a short code with three parts: a body panel, some cells on
+that panel's grid, and a severity. The company's *specification* file defines the panels, their
+grids and the severities. For the company in examples/, `LFD:B2-C3:3` is a dent (severity 3) on the
+left front door (`LFD`), in the four cells from B2 to C3.
+
+## A first run
+This is a checkout sheet, examples/checkout.txt. A `#` begins a note.
+
+    # Car 214, going out
+    HD:A1-B2:2  HD:C1-C2:3
+    LFD:B2:2    # under the handle
+    RB:A1-C1:1
+
+This is the same car's return sheet, examples/return.txt:
+
+    # Car 214, coming back
+    HD:B1-C2:2  # two checkout marks cover this together
+    LFD:B2-C3:3
+    RB:A1-D1:1
+
+From the top of this project, build the program. Then give it the checkout sheet, the return sheet
+and the specification, in that order:
 
     stet release -o out/newdamage
     out/newdamage examples/checkout.txt examples/return.txt examples/company.txt
 
-The files are the checkout sheet, the return sheet and the company's specification, in that order.
-The sheets have to be two files, though they may have the same text. That example prints:
+It prints this report:
 
     LFD:B2-C3:3  Left front door, dent (return sheet, line 3)
       new:   C2, B3-C3
@@ -18,11 +42,16 @@ The sheets have to be two files, though they may have the same text. That exampl
 
     New or worse: 2 of 3 return marks.
 
+The door's scratch has become a larger dent, and the bumper's scuff has spread by one cell. The mark
+on the hood (`HD`) is left out, because all of its cells were at least that bad at checkout.
+
 To add [the bill](#the-bill), name a price list, and any excess, which is the most that this
 customer pays:
 
     out/newdamage --prices examples/prices.txt --excess 200 \
       examples/checkout.txt examples/return.txt examples/company.txt
+
+Before you bill anyone, read about the [slips that go unnoticed](#slips-that-go-unnoticed).
 
 ## The files
 They're all UTF-8 text, with LF or CR LF line ends and no control characters but tabs. Capitals
@@ -50,7 +79,8 @@ Each line defines a panel or a severity, and there has to be at least one of eac
   a name, so `grade #1` and `grade #2` are both `grade`. Two panels can share a name.
 
 ### A sheet
-A sheet is any number of damage codes, separated by spaces, tabs or line breaks.
+A sheet has a code for each of its marks, separated by spaces, tabs or line breaks. The two sheets
+have to be two files, though they may have the same text.
 
     code  = panel ":" cells ":" severity
     cells = cell | cell "-" cell
@@ -83,12 +113,14 @@ Either can be left out.
 A mistake is given where its word begins, and a line that ends too soon at its last word.
 
 ### Slips that go unnoticed
-**Check the files before you bill anyone.** They have no heading and no closing word, so each of
-these can give a wrong report or bill, with exit code 0:
+**Check the files before you bill anyone.** They have no heading and no closing word, and their
+notes aren't read, so each of these can give a wrong report or bill, with exit code 0:
 
 - **Swapped sheets.** New damage is missed, and damage that was only noted at checkout counts as
   new.
 - **Another car's sheet.** It's accepted, and compared as if it were this car's.
+- **A code in a note.** It's struck out, so `HD:A1:1 # by the badge LFD:B2:3` is only one mark. On
+  the checkout sheet, the old dent then counts as new.
 - **A sheet that's cut off after a whole code.** If it's the checkout sheet, the old damage that it
   lost counts as new. If it's the return sheet, the damage that it lost is missed.
 - **A sheet that's cut off inside a code,** if what's left is still a code. On a scale from 1 to 10,
@@ -161,74 +193,34 @@ The command line is wrong if, for example, it has:
 - one file as both sheets, even by two paths or through a link
 
 ## What's proved and what's tested
-The proofs follow a run from the bytes of the files to the printed report and bill, for files, grids
-and amounts of any size. Apart from the first item, they assume that the run doesn't crash or hang.
-Proved:
+These things are proved, for files, grids and amounts of any size, if the run doesn't crash or hang:
 
-- **Words.** On a line with no forbidden character (a control character or bad UTF-8), everything
-  but the spaces, tabs and note ends up in a word. Each word is whole, and has its true line and
-  column. A line's first forbidden character is found at its true column, even in a note. No file
-  makes this step crash or hang.
-- **The specification.** It's accepted exactly when every line is valid, and it has a panel and a
-  severity. Each panel has the code, grid and name that were written, and each severity its code and
-  name, with its place in the file as its rank. No two panels share a code, nor two severities.
-- **The scale.** In a specification that's accepted, the codes that are all digits rise or fall all
-  the way, and no two severities have the same name.
-- **Sheets.** A sheet is accepted exactly when it has no forbidden character, and every word is a
-  code with a known panel and severity that lies on that panel's grid. Each word becomes one mark,
-  in order, with the panel, cells and severity that were written.
-- **The price list.** It's accepted exactly when every line is valid, and every panel has a line of
-  its own or there's one for `*`. Each panel gets the prices, the `min` and the `max` on that line,
-  to the cent.
-- **Mistakes.** A sheet is refused in its first bad word or at its first forbidden character,
-  whichever comes first. A specification or a price list with a bad line is refused on the first
-  such line.
-- **The comparison.** A return mark is reported exactly when it has a cell that checkout didn't
-  cover at an equal or greater severity. Each such cell is listed once for that mark, and no other
-  cell is. A car that comes back with only the marks that it left with has no new damage.
-- **The report.** It has an entry for each of those marks, in the return sheet's order, and then the
-  true counts. A listed cell is `new` if it was clean at checkout, and otherwise `worse`, with the
-  worst severity that it had. Each code and range that's printed names the right cells.
-- **The charges.** Each cell that the report lists is counted in exactly one line of the bill, at
-  the price that the rules above give it, and no other cell is in any. A car with only old damage is
-  charged nothing. Sheets that give each cell the same worst severities get the same bill, however
-  their marks are ordered, split or repeated.
-- **The sums.** A line is its count times its price, and a panel costs the sum of its lines. A sum
-  that's above 0.00 but below the panel's `min` is raised to it. Then the cost is limited to what
-  was left of the panel's `max`, even if that's below the `min`. The total is the sum of the panels,
-  and the customer pays that, or the excess if it's less.
-- **The least charge.** Giving panels a `min` never lowers the total, or what the customer pays. A
-  panel costs more than its lines only if it has a `min`, and then no more than that `min`.
-- **The bill's text.** It has every panel, line and total, in the order given above, and each raise
-  or limit that changes a sum. Each amount is printed exactly, to the cent.
-- **The run.** Once the command line has been accepted, each file keeps the role that it was given
-  there. No report or bill is printed until the sheets have been found to be two files, and every
-  file has been accepted. The exit code is 0 exactly when the run finished. Then standard output got
-  the whole report, the whole bill if there's a price list, and nothing else. A run stops early only
-  if the sheets are one file or that can't be told, a file can't be read or has a mistake, or the
-  output can't be written.
+- **The files are read as written.** Each is accepted exactly when it keeps the rules above. Every
+  panel, severity, mark and price is then the one that was written, and no code is skipped.
+- **A file is refused at its first mistake.** A sheet is refused in its first bad word, or at any
+  control character or bad UTF-8 before it, and the other files on their first bad line.
+- **The report misses no new damage and lists no old damage.** Each mark with new or worse cells is
+  printed in its turn, with just those cells, once each, and what they were. The counts are true.
+- **The bill follows the rules above, to the cent, and is printed in full.** It charges once for
+  each listed cell and for no other, however the marks are ordered, split or repeated. It never
+  passes the excess or what's left of a `max`. A `min` never lowers it, and counts once for a panel.
+- **Nothing is printed until the sheets are known to be two files and every file is accepted.** Once
+  the command line is accepted, the exit code is 0 exactly when the whole answer was printed. A run
+  stops early only if the sheets are or may be one file, a file can't be read or has a mistake, or
+  the output can't be written.
 
-Where the proofs stop:
+The proofs trust Stet's library to read the command line and the files, to tell whether two paths
+lead to one file (which is asked once, before any is read), to handle large numbers and to print.
+They say nothing about time or memory, and hundreds of overlapping marks on one fine grid are slow.
+On a 1000x1000 grid, 900 a sheet have taken from 37 seconds to over a minute.
 
-- Nothing is proved about time or memory. Hundreds of overlapping marks on one fine grid are
-  already slow. On a 1000x1000 grid, 900 a sheet have taken from 37 seconds to over a minute.
-- They trust Stet's library to read the command line and the files, to tell whether two paths lead
-  to one file, and to print, and they rely on its claims about large numbers. The sheets' paths are
-  compared once, before the files are read.
+These things are only tested:
 
-Only tested:
-
-- That a run doesn't crash or hang after the files are split into words. The tests try damaged
-  files, thousands of one-cell marks and a few marks on the largest grid.
-- The command line: that a good one is accepted, with its files taken as checkout, return and
-  specification in that order, and that a bad `--excess`, one without `--prices`, or an option
-  that's given twice, is refused.
-- That one file as both sheets is refused first, and that the files are then checked in the order
-  specification, price list, checkout, return.
-- Which character of a bad word is blamed, and which word of a bad line in the specification or the
-  price list. Which panel is named as having no prices.
-- The wording of a mistake, and its way to standard error with the file's name, line and column.
-- Which exit code a failure gets.
-- The report's layout: codes in capitals, how cells are joined into ranges, and the order of an
-  entry's lines and ranges. The tests compare whole reports and bills with a cell-by-cell model on
-  generated sheets and prices.
+- The program doesn't crash or hang on damaged files, thousands of marks or the largest grid. That's
+  proved only of splitting a file into words.
+- A good command line is accepted, with its files in the right roles, and a bad one is refused.
+- The sheets' paths are checked first, and then the specification, price list, checkout and return.
+- A failure gets the right exit code and message, on standard error. The message names the right
+  file, the right word and character within the bad line, and the right panel if one has no prices.
+- The report has its codes in capitals, its cells joined into ranges, and an entry's lines and
+  ranges in order. Whole reports and bills match a cell-by-cell model's, on generated inputs.
