@@ -221,9 +221,7 @@ fn parse_code(word: Word) -> Text {
     fail word.mistake("a code can only have the letters A to Z, digits, '-' and '_'", at: end)
   }
 
-  code = word.text.upper_ascii()
-  proof same_number(code, word.text)
-  code
+  word.text.upper_ascii()
 }
 
 // Reads a size such as 6x4, and returns the last cell of that grid.
